@@ -1,0 +1,20 @@
+// All that the predictions depend on: a maze, and the numbers that go with it.
+import ./maze { Maze }
+import ./trial { MoveLimit, Slip }
+
+// How many moves ahead the short-sighted strategy looks.
+pub type Lookahead = Int where 1 <= it <= 6
+
+// How much a point counts for, in quarters.
+pub type Weight = Int where 4 <= it <= 20
+
+pub const face_value: Weight = 4
+
+pub data Design {
+  maze: Maze,
+  move_limit: MoveLimit = 8,
+  slip: Slip = 4,
+  lookahead: Lookahead = 2,
+  // The default is 2.25, which is Tversky and Kahneman's estimate.
+  loss_weight: Weight = 9,
+}
