@@ -64,4 +64,4 @@ pub fn separate(a: Moves, b: Moves) -> Bool {
   has_any(a) and has_any(b) and not shares_a_move
 }
 
-fn has_any(moves: Moves) -> Bool { moves.up or moves.right or moves.down or moves.left }
+pub fn has_any(moves: Moves) -> Bool { moves.up or moves.right or moves.down or moves.left }

@@ -1,5 +1,5 @@
 // The eight rotated and mirrored versions of a maze.
-import ./choice { Compass, Moves }
+import ./choice { Compass }
 import ./design { Design, Weight, face_value }
 import ./grid { Direction, Side, Square }
 import ./maze { Letter, Maze, Points }
@@ -87,16 +87,14 @@ pub fn Symmetry.prediction(self, prediction: Prediction) -> Prediction {
   claim every pair: Pair { result.separates(pair) == prediction.separates(pair) }
 
   Prediction {
-    planner: @moves(prediction.planner),
-    short_sighted: @moves(prediction.short_sighted),
-    loss_averse: @moves(prediction.loss_averse),
+    planner: @compass(prediction.planner),
+    short_sighted: @compass(prediction.short_sighted),
+    loss_averse: @compass(prediction.loss_averse),
   }
 }
 
-fn Symmetry.moves(self, moves: Moves) -> Moves {
-  claim every move: Direction { result.at(@direction(move)) == moves.at(move) }
-
-  Compass.of(move => moves.at(@inverse().direction(move)))
+pub fn Symmetry.compass<T: Copy>(self, compass: Compass<T>) -> Compass<T> {
+  Compass.of(move => copy compass.at(@inverse().direction(move)))
 }
 
 // No reward is added, lost or changed.

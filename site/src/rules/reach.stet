@@ -1,0 +1,82 @@
+// The situations that a participant could get into, whatever moves they choose.
+import ./design { Design }
+import ./grid { Direction }
+import ./trial { Situation, can_move, chance, land, opening }
+
+pub spec fn leads_to(design: Design, from: Situation, to: Situation) -> Bool {
+  any way: Direction {
+    may_go(design, from, way) and land(design.maze, from, way).situation == to
+  }
+}
+
+// The list begins with the opening, each other situation follows from an earlier one, and none that
+// follows is left out.
+pub spec fn are_the_reachable(design: Design, situations: [Situation]) -> Bool {
+  situations.first() == opening(design.maze, design.move_limit)
+    and all_follow(design, situations)
+    and are_explored(design, situations, situations.size)
+}
+
+spec fn all_follow(design: Design, situations: [Situation]) -> Bool {
+  every later in 1..situations.size {
+    any earlier in 0..later { leads_to(design, situations[earlier], situations[later]) }
+  }
+}
+
+spec fn are_explored(design: Design, situations: [Situation], count: Int) -> Bool {
+  count <= situations.size and every at in 0..count {
+    every to: Situation {
+      if leads_to(design, situations[at], to) { situations.has(to) }
+    }
+  }
+}
+
+// Those that take fewer moves to reach come first.
+pub fn reachable(design: Design) -> List<Situation> {
+  claim are_the_reachable(design, result)
+
+  start = opening(design.maze, design.move_limit)
+  var found: List<Situation> = [start], seen = Set.of([start]), explored = 0
+  while explored < found.size {
+    invariant found.first() == start and all_follow(design, found)
+    invariant 0 <= explored and are_explored(design, found, explored)
+    invariant every situation: Situation { seen.has(situation) == found.has(situation) }
+
+    next = successors(design, found[explored])
+    for done, to in next {
+      invariant found.first() == start and all_follow(design, found)
+      invariant explored < found.size and are_explored(design, found, explored)
+      invariant every situation: Situation { seen.has(situation) == found.has(situation) }
+      invariant every other: Situation {
+        next.has(other) == leads_to(design, found[explored], other)
+      }
+
+      invariant every added in next[..done] { found.has(added) }
+
+      if seen.has(to) { continue }
+      seen.add(to)
+      found.push(to)
+    }
+
+    explored += 1
+  }
+
+  found
+}
+
+fn successors(design: Design, from: Situation) -> List<Situation> {
+  claim every to: Situation { result.has(to) == leads_to(design, from, to) }
+
+  Direction.all
+    .filter(way => may_go(design, from, way))
+    .map(way => land(design.maze, from, way).situation)
+}
+
+fn may_go(design: Design, from: Situation, way: Direction) -> Bool {
+  claim if result { from.moves_left > 0 }
+
+  Direction.all.any(
+    move => can_move(design.maze, from, move)
+      and chance(design.maze, design.slip, from.square, move, way) > 0
+  )
+}

@@ -1,0 +1,103 @@
+// The predictions for every reachable situation, and the squares where they disagree.
+import ./choice { Compass, has_any }
+import ./design { Design }
+import ./grid { Square }
+import ./maze { Maze }
+import ./planner { Planner }
+import ./reach { are_the_reachable, reachable }
+import ./strategy { Pair, Prediction, Strategy, is_right }
+import ./symmetry { Symmetry }
+import ./trial { Situation }
+
+// `points` has what each strategy thinks that each move is worth, in the order of `Strategy.all`.
+pub data Finding { situation: Situation, prediction: Prediction, points: List<Compass<F64?>> }
+
+pub fn Finding.turned(self, symmetry: Symmetry, maze: Maze) -> Finding {
+  Finding {
+    situation: symmetry.situation(maze, @situation),
+    prediction: symmetry.prediction(@prediction),
+    points: @points.map(points => symmetry.compass(points)),
+  }
+}
+
+// This is false once the trial is over.
+pub fn Finding.is_choice(self) -> Bool { has_any(@prediction.planner) }
+
+pub fn Finding.separates_any(self, pairs: [Pair]) -> Bool {
+  pairs.any(pair => @prediction.separates(pair))
+}
+
+pub type Survey { pub readonly design: Design, pub readonly findings: List<Finding> }
+  claim are_the_reachable(@design, @findings.map(finding => finding.situation))
+  claim every finding in @findings { is_right(@design, finding.situation, finding.prediction) }
+
+// The squares that separate any of these pairs, each with the earliest situation in which it does.
+pub fn Survey.separating(self, pairs: [Pair]) -> Map<Square, Finding> {
+  claim every finding in @findings {
+    if finding.separates_any(pairs) { result.has(finding.situation.square) }
+  }
+
+  claim every square, finding in result {
+    (any surveyed in @findings { identical(surveyed, finding) })
+      and finding.situation.square == square
+      and finding.separates_any(pairs)
+  }
+
+  @earliest(finding => finding.separates_any(pairs))
+}
+
+// Each square's first finding that passes the test.
+pub fn Survey.earliest(self, passes: fn(Finding) -> Bool) -> Map<Square, Finding> {
+  var found = Map<Square, Finding>()
+  for finding in @findings {
+    if passes(finding) and not found.has(finding.situation.square) {
+      found[finding.situation.square] = finding
+    }
+  }
+
+  found
+}
+
+pub fn Survey.choices_at(self, square: Square) -> List<Finding> {
+  @findings.filter(finding => finding.situation.square == square and finding.is_choice())
+}
+
+// Makes a survey a little at a time, so that a page can stay responsive.
+pub type Surveyor { planner: Planner, situations: List<Situation>, latest_first: List<Finding> }
+  claim are_the_reachable(@planner.design, @situations)
+  claim @latest_first.size <= @situations.size
+  claim every at, finding in @latest_first {
+    finding.situation == @situations[@situations.size - 1 - at]
+      and is_right(@planner.design, finding.situation, finding.prediction)
+  }
+
+pub fn Surveyor.new(design: Design) -> Surveyor {
+  Surveyor { planner: Planner(design), situations: reachable(design), latest_first: [] }
+}
+
+// Predicts up to `count` more situations, and returns the survey once that's all of them. It goes
+// from the end of the trial to its start, so that each one is quick.
+pub fn Surveyor.work(edit self, count: Int) -> Survey? {
+  claim identical(@planner.design, old @planner.design)
+  claim if result is some(survey) { identical(survey.design, @planner.design) }
+
+  for _ in 0..count { @predict_one() }
+  if @latest_first.size < @situations.size { return none }
+  findings = @latest_first.reversed()
+  prove findings.map(finding => finding.situation) == @situations
+  Survey { design: @planner.design, findings }
+}
+
+fn Surveyor.predict_one(edit self) {
+  claim identical(@planner.design, old @planner.design)
+
+  situation = @situations.get(@situations.size - 1 - @latest_first.size) else return
+  prediction = @planner.predict(situation)
+  points = Strategy.all.map(strategy => @planner.points(strategy, situation))
+  @latest_first.push(Finding { situation, prediction, points })
+}
+
+pub fn Survey.new(design: Design) -> Survey {
+  var surveyor = Surveyor(design)
+  surveyor.work(surveyor.situations.size) else panic("that was every situation")
+}
