@@ -33,7 +33,9 @@ pub fn Square.toward(self, direction: Direction) -> Square? {
 }
 
 // The column's letter and the row's number, so that the top left square is a1.
-pub fn Square.name(self) -> Text { "{"abcdefghi"[@x..@x + 1]}{@y + 1}" }
+pub fn Square.name(self) -> Text { "{column_name(@x)}{@y + 1}" }
+
+pub fn column_name(x: Coordinate) -> Str { "abcdefghi"[x..x + 1] }
 
 expect Square { x: 2, y: 0 }.name() == "c1"
 expect Square { x: 2, y: 0 }.toward(:down) == Square { x: 2, y: 1 }

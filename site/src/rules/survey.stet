@@ -37,13 +37,16 @@ pub fn Survey.separating(self, pairs: [Pair]) -> Map<Square, Finding> {
     if finding.separates_any(pairs) { result.has(finding.situation.square) }
   }
 
-  claim every square, finding in result {
-    (any surveyed in @findings { identical(surveyed, finding) })
-      and finding.situation.square == square
-      and finding.separates_any(pairs)
-  }
+  claim every square, finding in result { @is_evidence(finding, square, pairs) }
 
   @earliest(finding => finding.separates_any(pairs))
+}
+
+// The finding is one of this survey's, and shows that the square separates one of the pairs.
+pub spec fn Survey.is_evidence(self, finding: Finding, square: Square, pairs: [Pair]) -> Bool {
+  (any surveyed in @findings { identical(surveyed, finding) })
+    and finding.situation.square == square
+    and finding.separates_any(pairs)
 }
 
 // Each square's first finding that passes the test.

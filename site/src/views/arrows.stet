@@ -1,0 +1,76 @@
+// The predictions, as they're drawn over a maze.
+import ../rules/choice { listed }
+import ../rules/grid { Square }
+import ../rules/maze { Maze }
+import ../rules/overlay { Mark }
+import ../rules/strategy { Strategy }
+import ./tiles { On }
+
+// Each strategy has its own shape as well as its own color. They point up.
+view Arrowhead(strategy: Strategy) {
+  match strategy {
+    :planner => <path class="head solid planner" d="M0 -6 L8 6 H-8 Z"/>
+    :short_sighted => <path class="head short_sighted" d="M-7.5 5 L0 -5 L7.5 5"/>
+    :loss_averse => <path class="head hollow loss_averse" d="M0 -6 L8 6 H-8 Z"/>
+  }
+}
+
+// A strategy's arrowhead, in a line of text.
+pub view Swatch(strategy: Strategy) {
+  <svg class="swatch" viewBox="-11 -11 22 22" aria-hidden="true">
+    <Arrowhead strategy={strategy}/>
+  </svg>
+}
+
+pub view Name(strategy: Strategy) {
+  <span class="name"><Swatch strategy={strategy}/>{strategy.label}</span>
+}
+
+pub view Highlights(marks: Map<Square, Mark>) {
+  for square, mark in marks key square.name() {
+    if mark.highlight == :plain { continue }
+    <On square={square}>
+      <rect class="highlight {mark.highlight.name}" x="-47" y="-47" width="94" height="94" rx="7"/>
+    </On>
+  }
+}
+
+// There's an arrow for every best move, so a tie has several.
+pub view Arrows(marks: Map<Square, Mark>) {
+  for square, mark in marks key square.name() {
+    <On square={square}>
+      <g class.quiet={mark.highlight == :plain}>
+        for strategy in Strategy.all {
+          for move in listed(mark.finding.prediction.of(strategy)) {
+            <g
+              class="arrow"
+              data-move={move.name}
+              transform="rotate({Int(move) * 90}) translate({Int(strategy) * 21 - 21} -35)"
+            >
+              <Arrowhead strategy={strategy}/>
+            </g>
+          }
+        }
+      </g>
+    </On>
+  }
+}
+
+// Shades the squares that have no mark.
+pub view OutOfReach(maze: Maze, marks: Map<Square, Mark>) {
+  <pattern
+    id="hatching"
+    width="14"
+    height="14"
+    patternUnits="userSpaceOnUse"
+    patternTransform="rotate(45)"
+  >
+    <path class="hatch" d="M7 0 V14"/>
+  </pattern>
+  for square in maze.squares() key square.name() {
+    if maze.tile(square) == :wall or marks.has(square) { continue }
+    <On square={square}>
+      <rect class="out-of-reach" x="-48.5" y="-48.5" width="97" height="97" rx="8"/>
+    </On>
+  }
+}

@@ -1,0 +1,18 @@
+// The frame that a maze is drawn in, with its rows and columns named.
+import ../rules/grid { column_name }
+import ../rules/maze { Maze }
+import ./tiles { Ground, cell, middle }
+
+// The names hang outside the view box, so the element is exactly as large as the maze.
+pub view Board(maze: Maze, children: view(), ...svg) {
+  <div class="board" style.--columns={maze.width} style.--rows={maze.height}>
+    <svg viewBox="0 0 {maze.width * cell} {maze.height * cell}" ...>
+      <g aria-hidden="true">
+        for x in 0..maze.width { <text x={middle(x)} y="-17">{column_name(x)}</text> }
+        for y in 0..maze.height { <text x="-15" y={middle(y)}>{y + 1}</text> }
+      </g>
+      <Ground maze={maze}/>
+      children()
+    </svg>
+  </div>
+}
