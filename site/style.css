@@ -18,4 +18,19 @@
 .short_sighted { --strategy: light-dark(#d4560a, #ffa057) }
 .loss_averse { --strategy: light-dark(#a1239b, #f096ea) }
 
-body { background: light-dark(#f6f3ec, #191817) }
+html, body { background: light-dark(#f6f3ec, #191817) }
+
+.panel {
+  display: grid;
+  grid-template-columns: minmax(0, 1fr);
+  gap: 0.55rem;
+  padding: 0.8rem 0.9rem;
+  border: 1px solid var(--border);
+  border-radius: 0.8rem;
+  background: var(--card);
+  font-size: 0.875rem;
+}
+
+.panel h2 { margin: 0; font-size: 0.95rem }
+.panel p { margin: 0 }
+.hint { margin: 0; font-size: 0.85rem; color: var(--muted-foreground); text-align: center }

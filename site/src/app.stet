@@ -1,22 +1,20 @@
-import ./rules/examples { Example }
-import ./rules/overlay
-import ./rules/strategy { Pair }
-import ./rules/survey { Survey }
-import ./views/arrows { Arrows, Highlights, OutOfReach }
-import ./views/board { Board }
-import ./views/tiles { Tokens }
+import widgets/toasts
+import widgets/tooltips
+import ./views/canvas { Canvas }
+import ./views/toolbox { ToolHint, Toolbox }
+import ./views/top_bar { TopBar }
 
 view Page() {
-  live design = Example.three_roads.design()
-  live marks = overlay.marks(Survey(@design), Pair.all)
-
-  <main class="flow">
-    <h1>"Decision Maze Designer"</h1>
-    <Board maze={@design.maze} id="maze" role="img" aria-label="Maze">
-      <Highlights marks={@marks}/>
-      <OutOfReach maze={@design.maze} marks={@marks}/>
-      <Tokens maze={@design.maze}/>
-      <Arrows marks={@marks}/>
-    </Board>
-  </main>
+  <div class="app">
+    <TopBar/>
+    <main class="bench">
+      <div class="controls"><Toolbox/></div>
+      <div class="stage">
+        <ToolHint/>
+        <Canvas/>
+      </div>
+    </main>
+    <toasts.ToastList/>
+    <tooltips.Tooltips/>
+  </div>
 }

@@ -1,5 +1,5 @@
-// Reads back what the page has drawn.
-import test_tabs { BrowserTab, css }
+// Helpers for page tests, which paint on the board and read back what it shows.
+import test_tabs { BrowserTab, css, role }
 import ./rules/grid { Direction }
 import ./rules/strategy { Strategy }
 
@@ -30,4 +30,17 @@ pub fn arrows_on(tab: BrowserTab, name: Str) -> List<Text> {
       .map(move => move.arrow)
       .join("")
   )
+}
+
+pub fn point_to(tab: BrowserTab, name: Str) {
+  (x, y) = (F64(name[0] - 'a') + 0.5, F64(name[1] - '1') + 0.5)
+  tab.point_at(css("#maze"), x * 100.0, y * 100.0)
+}
+
+pub fn paint(tab: BrowserTab, tool: Str, names: [Str]) {
+  tab.click(role(:button, tool))
+  point_to(tab, names[0])
+  tab.pointer_down()
+  for name in names[1..] { point_to(tab, name) }
+  tab.pointer_up()
 }

@@ -1,4 +1,5 @@
 // All that the predictions depend on: a maze, and the numbers that go with it.
+import json { Json }
 import ./maze { Maze }
 import ./trial { MoveLimit, Slip }
 
@@ -10,7 +11,7 @@ pub type Weight = Int where 4 <= it <= 20
 
 pub const face_value: Weight = 4
 
-pub data Design {
+pub data Design is Json {
   maze: Maze,
   move_limit: MoveLimit = 8,
   slip: Slip = 4,

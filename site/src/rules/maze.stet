@@ -1,5 +1,6 @@
 // A maze, and the ways to change one.
 import ./grid { Side, Square }
+import ./notation
 
 pub type Points = Int where 1 <= it <= 9
 
@@ -29,6 +30,14 @@ pub type Maze {
   claim is_rectangle(@rows, @width, @height)
   claim @start.x < @width and @start.y < @height and @rows[@start.y][@start.x] == :floor
   claim has_distinct_letters(@rows)
+
+pub Maze is StandIn {
+  fn stand_in(self) -> List<Text> { notation.write(self) }
+
+  rejection = "isn't a maze"
+
+  fn from_stand_in(take lines: List<Text>) -> Maze? { notation.read(lines.map(line => line[..])) }
+}
 
 fn is_rectangle(rows: [List<Tile>], width: Int, height: Int) -> Bool {
   rows.size == height and rows.all(row => row.size == width)
@@ -77,6 +86,8 @@ pub fn Maze.squares(self) -> List<Square> {
 pub fn Maze.has_reward(self, letter: Letter) -> Bool {
   @rows.any(row => row.any(tile => tile.letter() == letter))
 }
+
+pub fn Maze.has_any_reward(self) -> Bool { Letter.all.any(letter => @has_reward(letter)) }
 
 pub type Brush = wall | reward | penalty | ice | start | floor
 pub type Refusal = outside | covers_start | too_many_rewards

@@ -7,7 +7,8 @@
 .swatch { width: 1em; height: 1em; flex: none }
 .name { display: inline-flex; align-items: center; gap: 0.35em; white-space: nowrap }
 
-.highlight { fill: var(--highlight); stroke: var(--highlight-edge); stroke-width: 4 }
+.highlight { fill: var(--highlight); stroke: var(--highlight-edge); stroke-width: 5 }
 .detour { fill-opacity: 0.4; stroke-width: 3; stroke-dasharray: 9 7 }
+.see-through { fill: none }
 .hatch { stroke: var(--grout); stroke-width: 3 }
 .out-of-reach { fill: url(#hatching) }

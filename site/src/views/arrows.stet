@@ -9,9 +9,9 @@ import ./tiles { On }
 // Each strategy has its own shape as well as its own color. They point up.
 view Arrowhead(strategy: Strategy) {
   match strategy {
-    :planner => <path class="head solid planner" d="M0 -6 L8 6 H-8 Z"/>
-    :short_sighted => <path class="head short_sighted" d="M-7.5 5 L0 -5 L7.5 5"/>
-    :loss_averse => <path class="head hollow loss_averse" d="M0 -6 L8 6 H-8 Z"/>
+    :planner => <path class="head solid planner" d="M0 -6 L7 6 H-7 Z"/>
+    :short_sighted => <path class="head short_sighted" d="M-6.5 5 L0 -5 L6.5 5"/>
+    :loss_averse => <path class="head hollow loss_averse" d="M0 -6 L7 6 H-7 Z"/>
   }
 }
 
@@ -26,11 +26,19 @@ pub view Name(strategy: Strategy) {
   <span class="name"><Swatch strategy={strategy}/>{strategy.label}</span>
 }
 
-pub view Highlights(marks: Map<Square, Mark>) {
+pub view Highlights(maze: Maze, marks: Map<Square, Mark>) {
   for square, mark in marks key square.name() {
     if mark.highlight == :plain { continue }
     <On square={square}>
-      <rect class="highlight {mark.highlight.name}" x="-47" y="-47" width="94" height="94" rx="7"/>
+      <rect
+        class="highlight {mark.highlight.name}"
+        class.see-through={maze.tile(square) == :ice}
+        x="-47"
+        y="-47"
+        width="94"
+        height="94"
+        rx="7"
+      />
     </On>
   }
 }
@@ -45,7 +53,7 @@ pub view Arrows(marks: Map<Square, Mark>) {
             <g
               class="arrow"
               data-move={move.name}
-              transform="rotate({Int(move) * 90}) translate({Int(strategy) * 21 - 21} -35)"
+              transform="rotate({Int(move) * 90}) translate({Int(strategy) * 18 - 18} -36)"
             >
               <Arrowhead strategy={strategy}/>
             </g>

@@ -1,5 +1,5 @@
 // The frame that a maze is drawn in, with its rows and columns named.
-import ../rules/grid { column_name }
+import ../rules/grid { Direction, Square, column_name }
 import ../rules/maze { Maze }
 import ./tiles { Ground, cell, middle }
 
@@ -15,4 +15,17 @@ pub view Board(maze: Maze, children: view(), ...svg) {
       children()
     </svg>
   </div>
+}
+
+// A pointer that has left the board is on the nearest square.
+pub fn square_under(maze: Maze, event: PointerEvent) -> Square {
+  Square {
+    x: (event.x / event.width * F64(maze.width)).floor().to_int_clamped(0, maze.width - 1),
+    y: (event.y / event.height * F64(maze.height)).floor().to_int_clamped(0, maze.height - 1),
+  }
+}
+
+pub fn direction_of(event: KeyEvent) -> Direction? {
+  if event.alt or event.ctrl or event.meta { return none }
+  Direction.all.first_where(direction => event.key == "Arrow{direction.label}")
 }

@@ -1,0 +1,91 @@
+import test_tabs { css, open_tab }
+import ./reading { arrows_on, paint, point_to, squares_with }
+
+with test_tabs
+
+const first_walls = "d1 a2 b2 d2 b4 c4 e4 g4 c5"
+
+test "nothing is painted until a brush is chosen" {
+  tab = open_tab("/")
+  paint(tab, "Inspect", ["a3", "c3"])
+  expect squares_with(tab, ".wall") == first_walls and tab.is_disabled("Undo")
+  expect squares_with(tab, ".selection") == "a3"
+}
+
+test "walling off the gamble changes the predictions" {
+  tab = open_tab("/")
+  paint(tab, "Wall", ["e3"])
+  expect arrows_on(tab, "d3") == ["←", "↓", "←"]
+  expect squares_with(tab, ".highlight") == "d3"
+  expect arrows_on(tab, "f3") == ["", "", ""]
+}
+
+test "a quick stroke leaves no gaps, spares the start, and is one step to undo" {
+  tab = open_tab("/")
+  paint(tab, "Slippery", ["a3", "g3"])
+  expect squares_with(tab, ".ice") == "f1 f2 a3 b3 c3 e3 f3 g3"
+  tab.click("Undo")
+  expect squares_with(tab, ".ice") == "f1 f2 f3" and tab.is_disabled("Undo")
+  tab.click("Redo")
+  expect squares_with(tab, ".ice") == "f1 f2 a3 b3 c3 e3 f3 g3"
+}
+
+test "the start and a reward are carried, and leave no trail" {
+  tab = open_tab("/")
+  paint(tab, "Start", ["a4", "d4"])
+  paint(tab, "Reward", ["a2", "c2"])
+  expect squares_with(tab, ".start") == "d4" and squares_with(tab, ".reward") == "a1 c2 g2 d5"
+  expect squares_with(tab, ".wall") == first_walls
+}
+
+test "a refused square is explained, and leaves nothing to undo" {
+  tab = open_tab("/")
+  paint(tab, "Wall", ["d3"])
+  expect tab.is_visible("Move the start before painting over it.") and tab.is_disabled("Undo")
+  for name in ["a3", "b3", "c3", "a4"] { paint(tab, "Reward", [name]) }
+  expect tab.is_visible("A maze holds six rewards. Erase one to add another.")
+  expect squares_with(tab, ".reward") == "a1 g2 a3 b3 c3 d5"
+}
+
+test "Escape abandons a stroke" {
+  tab = open_tab("/")
+  tab.click("Wall")
+  point_to(tab, "a3")
+  tab.pointer_down()
+  expect squares_with(tab, ".wall") != first_walls
+  tab.press("escape")
+  point_to(tab, "c3")
+  tab.pointer_up()
+  expect squares_with(tab, ".wall") == first_walls and tab.is_disabled("Undo")
+}
+
+test "the keyboard paints too, and the maze outlasts a reload" {
+  tab = open_tab("/")
+  tab.click("Penalty")
+  tab.click("2 points")
+  tab.focus(css("#maze"))
+  for key in ["left", "left", "left", "left", "enter"] { tab.press(key) }
+  tab.reload()
+  expect tab.texts(css("#maze [data-square=a3] .penalty")) == ["−2"]
+}
+
+test "painting goes on when nothing can be saved" {
+  tab = open_tab("/")
+  tab.set_storage_full(true)
+  paint(tab, "Erase", ["f1", "f2"])
+  expect squares_with(tab, ".ice") == "f3"
+}
+
+test "another tab's work shows here, and can't be undone from here" {
+  tab = open_tab("/")
+  paint(tab, "Erase", ["f1"])
+  paint(open_tab("/"), "Erase", ["f2"])
+  expect squares_with(tab, ".ice") == "f3" and tab.is_disabled("Undo")
+}
+
+test "a saved design that's damaged gives way to the first example" {
+  tab = open_tab("/")
+  tab.store(:local, "design", `{"maze":["S . .",". ."]}`)
+  tab.reload()
+  expect squares_with(tab, ".wall") == first_walls
+}
