@@ -1,6 +1,7 @@
 import widgets/toasts
 import widgets/tooltips
 import ./views/canvas { Canvas }
+import ./views/settings { Settings }
 import ./views/toolbox { ToolHint, Toolbox }
 import ./views/top_bar { TopBar }
 
@@ -8,7 +9,7 @@ view Page() {
   <div class="app">
     <TopBar/>
     <main class="bench">
-      <div class="controls"><Toolbox/></div>
+      <div class="controls"><Toolbox/><Settings/></div>
       <div class="stage">
         <ToolHint/>
         <Canvas/>

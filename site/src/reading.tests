@@ -44,3 +44,8 @@ pub fn paint(tab: BrowserTab, tool: Str, names: [Str]) {
   for name in names[1..] { point_to(tab, name) }
   tab.pointer_up()
 }
+
+pub fn load_example(tab: BrowserTab, title: Str) {
+  tab.click("Examples")
+  tab.click(css("[role=menuitem] strong", text: title))
+}

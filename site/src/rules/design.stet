@@ -11,6 +11,8 @@ pub type Weight = Int where 4 <= it <= 20
 
 pub const face_value: Weight = 4
 
+pub fn as_factor(weight: Weight) -> F64 { F64(weight) / F64(face_value) }
+
 pub data Design is Json {
   maze: Maze,
   move_limit: MoveLimit = 8,

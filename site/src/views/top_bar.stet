@@ -1,5 +1,7 @@
 // The title, and the commands that act on the whole design.
 import icons { Icon }
+import widgets/menus
+import ../rules/examples { Example }
 import ../state/document
 
 pub view TopBar() {
@@ -27,6 +29,20 @@ pub view TopBar() {
       >
         <Icon name={icons.redo_2}/>
       </button>
+      <ExampleMenu/>
     </div>
   </header>
+}
+
+view ExampleMenu() {
+  <menus.Menu class="ghost">
+    view label() { <Icon name={icons.layout_grid}/>"Examples" }
+    for example in Example.all {
+      <menus.MenuItem on.click={document.replace_with(example.design())}>
+        <span class="example">
+          <strong>{example.title}</strong><small>{example.summary}</small>
+        </span>
+      </menus.MenuItem>
+    }
+  </menus.Menu>
 }

@@ -1,0 +1,52 @@
+import test_tabs { css, open_tab }
+import ./reading { arrows_on, load_example, squares_with }
+
+with test_tabs
+
+test "the sliders say what they're set to" {
+  tab = open_tab("/")
+  expect tab.texts(css(".slider b")) == ["5 moves", "40%", "7", "5", "2 moves", "×2.25"]
+}
+
+test "each number changes the predictions that it should" {
+  (slider, value, arrows) = each(
+    ("Move limit", "2", ["↓", "↓", "↓"]),
+    ("Chance of slipping", "0", ["→", "↓", "→"]),
+    ("Short sight", "5", ["→", "→", "←"]),
+    ("Weight of a loss", "4", ["→", "↓", "→"]),
+  )
+  tab = open_tab("/")
+  tab.type(slider, value)
+  expect arrows_on(tab, "d3").join(" ") == arrows.join(" ")
+  tab.reload()
+  expect tab.value(slider) == value
+}
+
+test "every slider goes to both of its ends" {
+  tab = open_tab("/")
+  sliders = [
+    "Move limit", "Chance of slipping", "Width", "Height", "Short sight", "Weight of a loss",
+  ]
+  for slider in sliders { tab.type(slider, tab.attribute(slider, "min") else "") }
+  expect tab.texts(css(".slider b")) == ["1 move", "0%", "3", "3", "1 move", "×1"]
+  for slider in sliders { tab.type(slider, tab.attribute(slider, "max") else "") }
+  expect tab.texts(css(".slider b")) == ["20 moves", "80%", "9", "9", "6 moves", "×5"]
+}
+
+test "cutting off the start moves it, and Undo brings everything back" {
+  tab = open_tab("/")
+  tab.type("Width", "3")
+  expect squares_with(tab, ".start") == "c3" and squares_with(tab, ".reward") == "a1"
+  tab.click("Undo")
+  expect squares_with(tab, ".start") == "d3" and squares_with(tab, ".reward") == "a1 g2 d5"
+}
+
+test "an example replaces the design until that's undone" {
+  tab = open_tab("/")
+  load_example(tab, "The orchard")
+  expect squares_with(tab, ".highlight.direct") == "c3 d5 e5"
+  expect squares_with(tab, ".highlight.detour") == "b1 c1 a3 b3 d4 a5 b5 g5 a6 c6 g6 b7 c7"
+  expect arrows_on(tab, "d4") == ["↑→", "↓←", "↑→"]
+  tab.click("Undo")
+  expect squares_with(tab, ".highlight") == "d3 f3"
+}

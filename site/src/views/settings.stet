@@ -1,0 +1,83 @@
+// The sliders for a design's numbers.
+import ../rules/design { Design, as_factor }
+import ../rules/grid { max_side, min_side }
+import ../rules/trial { max_moves }
+import ../state/document
+
+table Setting | label: Str           | least: Int | most: Int {
+  move_limit  | "Move limit"         | 1          | max_moves
+  slip        | "Chance of slipping" | 0          | 8
+  width       | "Width"              | min_side   | max_side
+  height      | "Height"             | min_side   | max_side
+  lookahead   | "Short sight"        | 1          | 6
+  loss_weight | "Weight of a loss"   | 4          | 20
+}
+
+fn Setting.value_in(self, design: Design) -> Int {
+  match self {
+    :move_limit => design.move_limit
+    :slip => design.slip
+    :width => design.maze.width
+    :height => design.maze.height
+    :lookahead => design.lookahead
+    :loss_weight => design.loss_weight
+  }
+}
+
+// This starts from the settled design, so squares that are cut off come back while the slider is
+// held.
+fn Setting.preview(self, value: Int) {
+  var design = document.settled
+  match self {
+    :move_limit => design.move_limit = value
+    :slip => design.slip = value
+    :width => design.maze = design.maze.resized(value, design.maze.height)
+    :height => design.maze = design.maze.resized(design.maze.width, value)
+    :lookahead => design.lookahead = value
+    :loss_weight => design.loss_weight = value
+  }
+
+  document.preview(design)
+}
+
+fn Setting.describe(self, value: Int) -> Text {
+  match self {
+    :move_limit | :lookahead => value.with_noun("move", "moves")
+    :slip => "{value * 10}%"
+    :width | :height => "{value}"
+    :loss_weight => "×{as_factor(value)}"
+  }
+}
+
+pub view Settings() {
+  <section class="panel" aria-label="Trial">
+    <h2>"Trial"</h2>
+    <Slider setting={:move_limit}/>
+    <Slider setting={:slip}/>
+    <div class="pair"><Slider setting={:width}/><Slider setting={:height}/></div>
+  </section>
+  <section class="panel" aria-label="Biases">
+    <h2>"Biases"</h2>
+    <Slider setting={:lookahead}/>
+    <Slider setting={:loss_weight}/>
+  </section>
+}
+
+view Slider(setting: Setting) {
+  live current = setting.value_in(document.design)
+
+  <div class="slider">
+    <label for="setting-{setting.name}">{setting.label}</label>
+    <b>{setting.describe(@current)}</b>
+    <input
+      id="setting-{setting.name}"
+      type="range"
+      min={setting.least}
+      max={setting.most}
+      value={@current}
+      aria-valuetext={setting.describe(@current)}
+      on.input={setting.preview(value)}
+      on.change={document.settle()}
+    />
+  </div>
+}
