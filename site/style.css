@@ -34,3 +34,7 @@ html, body { background: light-dark(#f6f3ec, #191817) }
 .panel h2 { margin: 0; font-size: 0.95rem }
 .panel p { margin: 0 }
 .hint { margin: 0; font-size: 0.85rem; color: var(--muted-foreground); text-align: center }
+
+/* The data tables here are small, and sit inside panels. */
+.compact :is(th, td) { height: auto; padding: 0.3rem 0.1rem; font-size: 0.8rem; text-align: center; white-space: nowrap }
+.compact :is(th, td):first-child { text-align: start }

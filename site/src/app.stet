@@ -1,6 +1,11 @@
 import widgets/toasts
 import widgets/tooltips
+import ./state/analysis
+import ./state/painting
 import ./views/canvas { Canvas }
+import ./views/disagreements { Disagreements }
+import ./views/inspector { Inspector }
+import ./views/legend { Legend }
 import ./views/settings { Settings }
 import ./views/toolbox { ToolHint, Toolbox }
 import ./views/top_bar { TopBar }
@@ -13,6 +18,13 @@ view Page() {
       <div class="stage">
         <ToolHint/>
         <Canvas/>
+        <Legend/>
+      </div>
+      <div class="results" class.stale={not analysis.is_ready}>
+        if analysis.latest is some(survey) {
+          <Disagreements survey={survey}/>
+          <Inspector survey={survey} square={painting.selected} key={painting.selected.name()}/>
+        }
       </div>
     </main>
     <toasts.ToastList/>

@@ -41,6 +41,10 @@ pub fn opening(maze: Maze, limit: MoveLimit) -> Situation {
 
 pub fn Situation.still_has(self, letter: Letter) -> Bool { @remaining & bit(letter) != 0 }
 
+pub fn Situation.collected(self, maze: Maze) -> List<Letter> {
+  Letter.all.filter(letter => not @still_has(letter) and maze.has_reward(letter))
+}
+
 // The square next to this one, unless it's a wall.
 pub fn open_neighbor(maze: Maze, square: Square, direction: Direction) -> Square? {
   neighbor = try square.toward(direction)

@@ -12,13 +12,22 @@ const situations_at_a_time = 800
 // This may be of an earlier design, while a large maze is being worked out.
 pub var latest: Frozen<Survey>? = none
 
+pub var only_pair: Pair? = none
+
+// The pairs whose disagreements are highlighted.
+pub live pairs = Pair.all.filter(pair => @only_pair is none or @only_pair == pair)
+
 pub live is_ready = @latest is some(survey) and survey.design == document.design
 pub live current = if @is_ready { @latest } else { none }
 
 pub live marks = if @current is some(survey) {
-  overlay.marks(survey.value, Pair.all)
+  overlay.marks(survey.value, @pairs)
 } else {
   Map<Square, Mark>()
+}
+
+pub fn toggle_pair(pair: Pair) {
+  @only_pair = if @only_pair == pair { none } else { pair }
 }
 
 task keep_up {

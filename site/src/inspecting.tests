@@ -1,0 +1,67 @@
+import test_tabs { css, open_tab }
+import ./reading { load_example, paint, squares_with }
+
+with test_tabs
+
+test "each pair's squares are counted, and can be highlighted alone" {
+  tab = open_tab("/")
+  load_example(tab, "The toll gate")
+  expect tab.is_visible("3 squares separate strategies")
+  expect tab.texts(css("#disagreements b")) == ["2", "3", "1"]
+  tab.click(css("#planner_vs_short_sighted"))
+  expect squares_with(tab, ".highlight") == "c1 a3"
+  tab.click(css("#planner_vs_short_sighted"))
+  expect squares_with(tab, ".highlight") == "a1 c1 a3"
+}
+
+test "the inspector gives each move's worth, and boxes the best" {
+  tab = open_tab("/")
+  expect tab.is_visible("Square d3") and tab.is_visible("Separates all three strategies.")
+  expect tab.texts(css(".worth")).join(" ") == "· 5.40 3.00 5.00 · 0.00 3.00 0.00 · 4.50 3.00 5.00"
+  expect tab.texts(css("mark")) == ["5.40", "3.00", "5.00"] and tab.count(css(".tie")) == 0
+}
+
+test "a square's other situations can be picked, and their ties are shown" {
+  tab = open_tab("/")
+  expect tab.texts(css("#inspector option")) == [
+    "★ 5 moves left, nothing collected", "3 moves left, nothing collected",
+    "1 move left, nothing collected", "1 move left, A collected",
+  ]
+  tab.type("Situation", "1 move left, A collected")
+  expect tab.is_visible("Separates nobody: each pair shares a best move.")
+  expect tab.count(css("mark")) == 9 and tab.count(css(".tie")) == 3
+}
+
+test "the verdict names the strategies that part" {
+  tab = open_tab("/")
+  paint(tab, "Inspect", ["f3"])
+  expect tab.is_visible("Separates Loss-averse from the other two.")
+  load_example(tab, "The toll gate")
+  paint(tab, "Inspect", ["c1"])
+  expect tab.is_visible("Separates Full planner from the other two.")
+  paint(tab, "Inspect", ["a1"])
+  expect tab.is_visible("Separates Full planner from Loss-averse.")
+  load_example(tab, "Thin ice")
+  paint(tab, "Inspect", ["b2"])
+  expect tab.is_visible("Separates Short-sighted from the other two.")
+}
+
+test "a square with no choice says why" {
+  tab = open_tab("/")
+  paint(tab, "Inspect", ["d1"])
+  expect tab.is_visible("This is a wall.")
+  paint(tab, "Inspect", ["a1"])
+  expect tab.is_visible("Nobody has a move to choose here, since the trial is over.")
+  paint(tab, "Inspect", ["b5"])
+  expect tab.is_visible("Nobody can get here before the trial ends.")
+}
+
+test "a maze that separates nothing gets advice" {
+  tab = open_tab("/")
+  paint(tab, "Wall", ["c3", "e3", "d4"])
+  expect tab.is_visible("The start is walled in. Erase a wall beside it.")
+  expect tab.is_visible("No square separates strategies yet")
+    and squares_with(tab, ".highlight") == ""
+  load_example(tab, "Empty floor")
+  expect tab.is_visible("Paint a reward, so that there's something to plan for.")
+}

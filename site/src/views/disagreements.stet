@@ -1,0 +1,58 @@
+// Which squares separate each pair of strategies.
+import ../rules/strategy { Pair }
+import ../rules/survey { Survey }
+import ../state/analysis
+import ./arrows { Name }
+
+pub view Disagreements(survey: Frozen<Survey>) {
+  live total = survey.value.separating(Pair.all).size
+
+  <section class="panel" id="disagreements">
+    <h2>
+      match @total {
+        0 => "No square separates strategies yet"
+        1 => "1 square separates strategies"
+        else => "{@total} squares separate strategies"
+      }
+    </h2>
+    <div class="pairs" role="group" aria-label="Highlight only one pair">
+      for pair in Pair.all {
+        <PairButton pair={pair} count={survey.value.separating([pair]).size}/>
+      }
+    </div>
+    if advice(survey.value) is some(words) { <p class="muted">{words}</p> }
+  </section>
+}
+
+view PairButton(pair: Pair, count: Int) {
+  <button
+    class="plain"
+    id={pair.name}
+    data-tip="Highlight only this pair"
+    aria-pressed={analysis.only_pair == pair}
+    on.click={analysis.toggle_pair(pair)}
+  >
+    <Name strategy={pair.first}/>
+    <span class="muted">"vs"</span>
+    <Name strategy={pair.second}/>
+    <b class.found={count > 0}>{count}</b>
+  </button>
+}
+
+// What to try next, while some pair can't be told apart.
+fn advice(survey: Survey) -> Text? {
+  if not survey.design.maze.has_any_reward() {
+    return "Paint a reward, so that there's something to plan for."
+  }
+
+  if survey.findings.size == 1 { return "The start is walled in. Erase a wall beside it." }
+  if survey.separating([:planner_vs_short_sighted]).size == 0 {
+    return "Try a small reward in sight and a large one beyond it, with too few moves for both."
+  }
+
+  if survey.separating([:planner_vs_loss_averse]).size == 0 {
+    return "Try a penalty on the way to the best reward, or beside slippery floor."
+  }
+
+  none
+}
