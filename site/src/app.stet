@@ -7,6 +7,7 @@ import ./views/disagreements { Disagreements }
 import ./views/inspector { Inspector }
 import ./views/legend { Legend }
 import ./views/settings { Settings }
+import ./views/strategies { StrategyCards }
 import ./views/toolbox { ToolHint, Toolbox }
 import ./views/top_bar { TopBar }
 
@@ -19,6 +20,7 @@ view Page() {
         <ToolHint/>
         <Canvas/>
         <Legend/>
+        <StrategyCards/>
       </div>
       <div class="results" class.stale={not analysis.is_ready}>
         if analysis.latest is some(survey) {

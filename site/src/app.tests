@@ -26,3 +26,14 @@ test "a tie is drawn in full, and doesn't separate" {
   tab = open_tab("/")
   expect arrows_on(tab, "c3") == ["↑", "↑→←", "↑"]
 }
+
+test "each strategy has its average score, and a route that can be hidden" {
+  tab = open_tab("/")
+  expect tab.texts(css(".score")) == ["5.40", "3.00", "5.00"]
+
+  // The loss-averse strategy goes by c3 and c1 to a1.
+  expect tab.count(css(".route.loss_averse line")) == 5
+  expect tab.count(css(".route.loss_averse [x1='250'][y1='250'][x2='250'][y2='150']")) == 1
+  tab.click("Show route: Loss-averse")
+  expect tab.count(css(".route.loss_averse")) == 0 and tab.count(css(".route")) == 2
+}

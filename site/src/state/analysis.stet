@@ -1,8 +1,9 @@
 // The survey of the current design, which is kept up to date in the background.
 import ../rules/design { Design }
+import ../rules/forecast { Forecast }
 import ../rules/grid { Square }
 import ../rules/overlay { Mark }
-import ../rules/strategy { Pair }
+import ../rules/strategy { Pair, Strategy }
 import ../rules/survey { Survey, Surveyor }
 import ./document
 
@@ -24,6 +25,12 @@ pub live marks = if @current is some(survey) {
   overlay.marks(survey.value, @pairs)
 } else {
   Map<Square, Mark>()
+}
+
+pub live forecasts = if @current is some(survey) {
+  Strategy.all.map(strategy => Forecast(survey.value, strategy))
+} else {
+  List<Forecast>()
 }
 
 pub fn toggle_pair(pair: Pair) {

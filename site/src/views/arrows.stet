@@ -6,6 +6,9 @@ import ../rules/overlay { Mark }
 import ../rules/strategy { Strategy }
 import ./tiles { On }
 
+// How far from the middle of a square a strategy's arrows and route are drawn.
+pub fn lane(strategy: Strategy) -> Int { (Int(strategy) - 1) * 18 }
+
 // Each strategy has its own shape as well as its own color. They point up.
 view Arrowhead(strategy: Strategy) {
   match strategy {
@@ -50,10 +53,15 @@ pub view Arrows(marks: Map<Square, Mark>) {
       <g class.quiet={mark.highlight == :plain}>
         for strategy in Strategy.all {
           for move in listed(mark.finding.prediction.of(strategy)) {
+            (x, y) = if move.dx == 0 {
+              (lane(strategy), move.dy * 36)
+            } else {
+              (move.dx * 36, lane(strategy))
+            }
             <g
               class="arrow"
               data-move={move.name}
-              transform="rotate({Int(move) * 90}) translate({Int(strategy) * 18 - 18} -36)"
+              transform="translate({x} {y}) rotate({Int(move) * 90})"
             >
               <Arrowhead strategy={strategy}/>
             </g>

@@ -1,0 +1,55 @@
+// What happens to someone who follows a strategy, and picks evenly among tied moves.
+import ./choice { listed }
+import ./design { Design }
+import ./grid { Direction, Square }
+import ./strategy { Strategy }
+import ./survey { Finding, Survey }
+import ./trial { Landing, Situation, certain, chance, land, opening }
+
+// `route` says how often each step is taken, on average. It leaves out the steps that only use up
+// the moves, once no more rewards will come.
+pub data Forecast { score: F64, route: Map<(Square, Square), F64> }
+
+data Step { from: Situation, landing: Landing, likelihood: F64 }
+
+pub fn Forecast.new(survey: Survey, strategy: Strategy) -> Forecast {
+  var likelihoods = Map<Situation, F64>(), steps = List<Step>()
+  likelihoods[opening(survey.design.maze, survey.design.move_limit)] = 1.0
+  for finding in survey.findings {
+    likelihood = likelihoods.get(finding.situation) else continue
+    for step in steps_from(survey.design, finding, strategy, likelihood) {
+      likelihoods.get_or_insert(step.landing.situation, 0.0) += step.likelihood
+      steps.push(step)
+    }
+  }
+
+  Forecast {
+    score: steps.sum(step => step.likelihood * F64(step.landing.points)),
+    route: route_of(steps),
+  }
+}
+
+fn steps_from(design: Design, finding: Finding, strategy: Strategy, likelihood: F64) -> List<Step> {
+  (from, moves) = (finding.situation, listed(finding.prediction.of(strategy)))
+  var steps = List<Step>()
+  for way in Direction.all {
+    odds = moves.sum(move => chance(design.maze, design.slip, from.square, move, way))
+    if odds == 0 { continue }
+    share = F64(odds) / F64(certain * moves.size)
+    steps.push(Step { from, landing: land(design.maze, from, way), likelihood: likelihood * share })
+  }
+
+  steps
+}
+
+fn route_of(steps: [Step]) -> Map<(Square, Square), F64> {
+  var promising = Set<Situation>(), route = Map<(Square, Square), F64>()
+  for step in reverse steps {
+    if step.landing.points <= 0 and not promising.has(step.landing.situation) { continue }
+    promising.add(step.from)
+    (from, to) = (step.from.square, step.landing.situation.square)
+    if from != to { route.get_or_insert((from, to), 0.0) += step.likelihood }
+  }
+
+  route
+}
