@@ -6,6 +6,7 @@ import ./views/canvas { Canvas }
 import ./views/disagreements { Disagreements }
 import ./views/inspector { Inspector }
 import ./views/legend { Legend }
+import ./views/limits { Limits }
 import ./views/settings { Settings }
 import ./views/strategies { StrategyCards }
 import ./views/toolbox { ToolHint, Toolbox }
@@ -27,6 +28,7 @@ view Page() {
           <Disagreements survey={survey}/>
           <Inspector survey={survey} square={painting.selected} key={painting.selected.name()}/>
         }
+        <Limits/>
       </div>
     </main>
     <toasts.ToastList/>

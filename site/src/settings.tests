@@ -1,4 +1,4 @@
-import test_tabs { css, open_tab }
+import test_tabs { css, open_tab, wait }
 import ./reading { arrows_on, load_example, squares_with }
 
 with test_tabs
@@ -49,4 +49,17 @@ test "an example replaces the design until that's undone" {
   expect arrows_on(tab, "d4") == ["↑→", "↓←", "↑→"]
   tab.click("Undo")
   expect squares_with(tab, ".highlight") == "d3 f3"
+}
+
+test "the chart counts the squares for each limit, and a bar sets that limit" {
+  tab = open_tab("/")
+  wait(1s)
+  expect tab.texts(css("#limits .count")).join(" ")
+    == "0 0 0 3 2 5 5 6 6 8 8 9 8 9 8 10 10 10 11 10"
+  tab.click("Limit of 7")
+  expect tab.value("Move limit") == "7" and tab.count(css(".highlight")) == 5
+  load_example(tab, "Empty floor")
+  expect tab.count(css("#limits .count")) == 0
+  wait(1s)
+  expect tab.count(css("#limits .count", text: "0")) == 20
 }
