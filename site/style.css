@@ -38,3 +38,11 @@ html, body { background: light-dark(#f6f3ec, #191817) }
 /* The data tables here are small, and sit inside panels. */
 .compact :is(th, td) { height: auto; padding: 0.3rem 0.1rem; font-size: 0.8rem; text-align: center; white-space: nowrap }
 .compact :is(th, td):first-child { text-align: start }
+
+.app { display: grid; grid-template-columns: minmax(0, 1fr); gap: 0.75rem; max-width: 100rem; margin-inline: auto; padding: 0.75rem 1.25rem 1.25rem }
+.bench { display: grid; grid-template-columns: 15.5rem minmax(0, 1fr) 22.5rem; gap: 1rem; align-items: start; outline: none }
+.controls, .stage, .results { display: grid; grid-template-columns: minmax(0, 1fr); gap: 0.75rem }
+.stage { gap: 0.4rem }
+
+/* Figures from before the last change fade, unless the new ones come almost at once. */
+.stale { opacity: 0.35; transition: opacity 0.1s 0.1s }

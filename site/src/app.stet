@@ -1,37 +1,43 @@
+import widgets/tabs
 import widgets/toasts
 import widgets/tooltips
 import ./state/analysis
-import ./state/painting
-import ./views/canvas { Canvas }
-import ./views/disagreements { Disagreements }
-import ./views/inspector { Inspector }
-import ./views/legend { Legend }
-import ./views/limits { Limits }
-import ./views/settings { Settings }
-import ./views/strategies { StrategyCards }
-import ./views/toolbox { ToolHint, Toolbox }
+import ./views/designing { Designing }
 import ./views/top_bar { TopBar }
+import ./views/walking { Walking }
+
+table Screen | title: Str {
+  design     | "Design"
+  walk       | "Walk"
+}
+
+var screen = Screen.design
 
 view Page() {
   <div class="app">
-    <TopBar/>
-    <main class="bench">
-      <div class="controls"><Toolbox/><Settings/></div>
-      <div class="stage">
-        <ToolHint/>
-        <Canvas/>
-        <Legend/>
-        <StrategyCards/>
-      </div>
-      <div class="results" class.stale={not analysis.is_ready}>
-        if analysis.latest is some(survey) {
-          <Disagreements survey={survey}/>
-          <Inspector survey={survey} square={painting.selected} key={painting.selected.name()}/>
-        }
-        <Limits/>
-      </div>
-    </main>
+    <TopBar>
+      <tabs.Tabs
+        id="screens"
+        aria-label="Screens"
+        items={Screen.all}
+        selected={@screen}
+        on.select={@screen = value}
+      >
+        view label(tab) { {tab.title} }
+      </tabs.Tabs>
+    </TopBar>
+    <main><tabs.Panel id="screens"><CurrentScreen/></tabs.Panel></main>
     <toasts.ToastList/>
     <tooltips.Tooltips/>
   </div>
+}
+
+view CurrentScreen() {
+  if @screen == :design {
+    <Designing/>
+  } else if analysis.current is some(survey) {
+    <Walking survey={survey}/>
+  } else {
+    <p class="hint" role="status">"Working out the predictions…"</p>
+  }
 }

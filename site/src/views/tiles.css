@@ -8,5 +8,6 @@ text { font-size: 23px; font-weight: 700; text-anchor: middle; dominant-baseline
 .letter { font-size: 11px; opacity: 0.9 }
 .reward circle { fill: var(--reward) }
 .penalty path { fill: var(--penalty); stroke: var(--penalty); stroke-width: 3; stroke-linejoin: round }
+.collected { opacity: 0.2 }
 .start circle { fill: var(--floor); stroke: var(--foreground); stroke-width: 4 }
 .start text { fill: var(--foreground) }

@@ -1,6 +1,6 @@
 // The maze itself, in SVG.
 import ../rules/grid { Square }
-import ../rules/maze { Maze, Tile }
+import ../rules/maze { Letter, Maze, Tile }
 
 // The side of a square, in the drawing's units.
 pub const cell = 100
@@ -38,15 +38,17 @@ pub view Ground(maze: Maze) {
 }
 
 // The rewards, the penalties and the start.
-pub view Tokens(maze: Maze) {
+pub view Tokens(maze: Maze, collected: [Letter] = []) {
   for square in maze.squares() key square.name() {
     tile = maze.tile(square)
-    if tile is :reward(_, _) | :penalty(_) { <On square={square}><Token tile={tile}/></On> }
+    if tile is :floor | :wall | :ice { continue }
+    is_collected = collected.any(letter => tile.letter() == letter)
+    <On square={square}><g class.collected={is_collected}><Token tile={tile}/></g></On>
   }
   <On square={maze.start}><Start/></On>
 }
 
-pub view Token(tile: Tile) {
+view Token(tile: Tile) {
   match tile {
     :reward(letter, points) => <g class="reward">
       <circle r="24"/>
@@ -61,6 +63,6 @@ pub view Token(tile: Tile) {
   }
 }
 
-pub view Start() {
+view Start() {
   <g class="start"><circle r="21"/><text>"S"</text></g>
 }

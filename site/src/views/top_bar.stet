@@ -4,12 +4,13 @@ import widgets/menus
 import ../rules/examples { Example }
 import ../state/document
 
-pub view TopBar() {
+pub view TopBar(children: view()) {
   <header>
     <hgroup>
       <h1>"Decision Maze Designer"</h1>
       <p>"Find the squares where a move gives a strategy away."</p>
     </hgroup>
+    children()
     <div class="row">
       <button
         class="ghost icon"
