@@ -13,11 +13,16 @@ pub const face_value: Weight = 4
 
 pub fn as_factor(weight: Weight) -> F64 { F64(weight) / F64(face_value) }
 
-pub data Design is Json {
+pub data Design {
   maze: Maze,
   move_limit: MoveLimit = 8,
   slip: Slip = 4,
   lookahead: Lookahead = 2,
   // The default is 2.25, which is Tversky and Kahneman's estimate.
   loss_weight: Weight = 9,
+}
+
+pub Design is Json {
+  slip as "slip_tenths"
+  loss_weight as "loss_weight_quarters"
 }

@@ -7,7 +7,7 @@ import ../rules/survey { Survey }
 import ../rules/trial { can_move, certain }
 import ../rules/walk { Walk }
 import ./arrows { Arrows, Highlights }
-import ./board { Board, direction_of, square_under }
+import ./board { Board, direction_of }
 import ./reasons { Reasons }
 import ./tiles { On, Tokens, middle }
 import ./walk_report { Fit, Log }
@@ -125,10 +125,6 @@ view WalkBoard(walk: Walk, shows_predictions: Bool, on.go: Direction) {
     Map<Square, Mark>()
   }
 
-  fn step_onto(square: Square) {
-    on.go(Direction.all.first_where(move => @here.toward(move) == square) else return)
-  }
-
   <Board
     maze={@maze}
     id="maze"
@@ -136,14 +132,8 @@ view WalkBoard(walk: Walk, shows_predictions: Bool, on.go: Direction) {
     aria-label="Maze. The arrow keys walk."
     tabindex="0"
     autofocus
-    on.click={step_onto(square_under(@maze, event))}
   >
     <Highlights maze={@maze} marks={@marks}/>
-    for move in Direction.all {
-      if not can_move(@maze, @now.situation, move) { continue }
-      next = @here.toward(move) else continue
-      <On square={next}><rect class="next" x="-42" y="-42" width="84" height="84" rx="8"/></On>
-    }
     <polyline
       class="trail"
       points={@trail.map(square => "{middle(square.x)},{middle(square.y)}").join(" ")}
@@ -154,5 +144,21 @@ view WalkBoard(walk: Walk, shows_predictions: Bool, on.go: Direction) {
       <path d="M-7 -7 v3 M7 -7 v3 M-8 6 Q0 13 8 6"/>
     </g>
     <Arrows marks={@marks}/>
+    for move in Direction.all {
+      if not can_move(@maze, @now.situation, move) { continue }
+      next = @here.toward(move) else continue
+      <On square={next}>
+        <rect
+          class="next"
+          x="-42"
+          y="-42"
+          width="84"
+          height="84"
+          rx="8"
+          role="presentation"
+          on.click={on.go(move)}
+        />
+      </On>
+    }
   </Board>
 }
