@@ -4,11 +4,13 @@ import widgets/tooltips
 import ./state/analysis
 import ./views/designing { Designing }
 import ./views/top_bar { TopBar }
+import ./views/versions { Versions }
 import ./views/walking { Walking }
 
 table Screen | title: Str {
   design     | "Design"
   walk       | "Walk"
+  versions   | "Export"
 }
 
 var screen = Screen.design
@@ -36,7 +38,7 @@ view CurrentScreen() {
   if @screen == :design {
     <Designing/>
   } else if analysis.current is some(survey) {
-    <Walking survey={survey}/>
+    if @screen == :walk { <Walking survey={survey}/> } else { <Versions survey={survey}/> }
   } else {
     <p class="hint" role="status">"Working out the predictions…"</p>
   }

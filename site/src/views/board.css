@@ -8,3 +8,4 @@
 
 svg { display: block; width: 100%; overflow: visible; user-select: none; border-radius: 8px; outline-offset: 4px }
 text { font-size: 15px; fill: var(--muted-foreground); text-anchor: middle; dominant-baseline: central }
+.thumbnail { aspect-ratio: 1 }

@@ -17,6 +17,18 @@ pub view Board(maze: Maze, children: view(), ...svg) {
   </div>
 }
 
+pub view Thumbnail(maze: Maze, children: view()) {
+  <svg
+    class="thumbnail"
+    viewBox="0 0 {maze.width * cell} {maze.height * cell}"
+    role="img"
+    aria-label="Preview"
+  >
+    <Ground maze={maze}/>
+    children()
+  </svg>
+}
+
 // A pointer that has left the board is on the nearest square.
 pub fn square_under(maze: Maze, event: PointerEvent) -> Square {
   Square {

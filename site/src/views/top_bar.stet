@@ -1,7 +1,10 @@
 // The title, and the commands that act on the whole design.
 import icons { Icon }
+import uploads
 import widgets/menus
+import widgets/toasts
 import ../rules/examples { Example }
+import ../rules/exporting
 import ../state/document
 
 pub view TopBar(children: view()) {
@@ -31,6 +34,14 @@ pub view TopBar(children: view()) {
         <Icon name={icons.redo_2}/>
       </button>
       <ExampleMenu/>
+      <uploads.FileButton
+        class="ghost"
+        accept=".json"
+        multiple={false}
+        on.files={for file in value { open_file(file) }}
+      >
+        <Icon name={icons.folder_open}/>"Open"
+      </uploads.FileButton>
     </div>
   </header>
 }
@@ -46,4 +57,15 @@ view ExampleMenu() {
       </menus.MenuItem>
     }
   </menus.Menu>
+}
+
+action open_file(file: File) {
+  restart if running
+
+  if await Files.read_text(file) is some(text) and exporting.design_in(text) is some(design) {
+    document.replace_with(design)
+    toasts.show("Opened {Files.name(file)}.", kind: :success)
+  } else {
+    toasts.show("That isn't a JSON file that was exported from here.", kind: :error)
+  }
 }

@@ -1,0 +1,56 @@
+import test_tabs { css, open_tab, wait }
+import ./reading { load_example, squares_with }
+
+with test_tabs
+
+test "each preview shows its version, with the predictions turned" {
+  tab = open_tab("/")
+  tab.click("Export")
+  expect tab.count(css(".version")) == 8 and tab.count(css(".version .warning")) == 0
+  expect tab.texts(css("#rotated_90 [data-square=d7] .reward text")) == ["C", "+9"]
+  expect tab.count(css("#rotated_90 [data-square=c6] .highlight")) == 1
+  expect tab.count(css("#rotated_90 [data-square=c4] [data-move=down] .planner")) == 1
+  expect tab.count(css("#mirrored [data-square=d3] [data-move=left] .planner")) == 1
+  load_example(tab, "Empty floor")
+  expect tab.count(css(".version .warning")) == 6
+}
+
+test "the files have just what was chosen" {
+  tab = open_tab("/")
+  tab.click("Export")
+  tab.click("Original")
+  tab.click("Only situations that separate")
+  expect tab.is_visible("7 versions × 2 situations")
+  tab.click("Predictions (CSV)")
+  tab.click("Pictures (SVG)")
+  wait(2s)
+  files = tab.downloads()
+  lines = files[0].body.utf8_lossy().lines().map(line => "{line}")
+  expect lines.size == 15 and lines[1].starts_with("rotated_90,c4,5,,down,left,up,")
+  expect files.size == 8 and files[1].name == "maze-rotated_90.svg"
+  expect files[1].body.contains(`viewBox="0 0 400 560"`)
+}
+
+test "there's nothing to download if no version is ticked" {
+  tab = open_tab("/")
+  tab.click("Export")
+  for label in tab.texts(css(".version label")) { tab.click(label) }
+  expect tab.is_visible("Tick at least one version.") and tab.is_disabled("Mazes (JSON)")
+}
+
+test "an exported file opens again, and any other file changes nothing" {
+  tab = open_tab("/")
+  load_example(tab, "The toll gate")
+  tab.click("Export")
+  tab.click("Mazes (JSON)")
+
+  other = open_tab("/", browser: "colleague")
+  other.add_file("notes.json", "application/json", `{"design":{"maze":["S"]}}`.bytes)
+  other.type(css("input[type=file]"), "notes.json")
+  expect other.is_visible("That isn't a JSON file that was exported from here.")
+  expect squares_with(other, ".highlight") == "d3 f3"
+
+  other.add_file("mazes.json", "application/json", tab.downloads()[0].body)
+  other.type(css("input[type=file]"), "mazes.json")
+  expect squares_with(other, ".highlight") == "a1 c1 a3" and other.value("Move limit") == "7"
+}

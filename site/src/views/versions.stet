@@ -1,0 +1,111 @@
+// The screen on which versions are chosen and downloaded.
+import icons { Icon }
+import ../rules/exporting { Selection }
+import ../rules/overlay { Mark }
+import ../rules/picture
+import ../rules/strategy { Pair }
+import ../rules/survey { Survey }
+import ../rules/symmetry { Symmetry }
+import ../rules/maze { Maze }
+import ./arrows { Arrows, Highlights }
+import ./board { Thumbnail }
+import ./tiles { Tokens }
+
+var is_chosen = [true; 8]
+var only_separating = false
+
+live selection = Selection {
+  versions: Symmetry.all.filter(symmetry => @is_chosen[Int(symmetry)]),
+  only_separating: @only_separating,
+}
+
+pub view Versions(survey: Frozen<Survey>) {
+  live highlighted =
+    overlay.marks(survey.value, Pair.all).values().filter(mark => mark.highlight != :plain)
+
+  <div class="exporting">
+    <Downloads survey={survey}/>
+    <div class="versions">
+      for symmetry in Symmetry.all {
+        <Version original={survey.design.maze} highlighted={@highlighted} symmetry={symmetry}/>
+      }
+    </div>
+  </div>
+}
+
+view Version(original: Maze, highlighted: [Mark], symmetry: Symmetry) {
+  live maze = symmetry.maze(original)
+  live marks = Map.of(highlighted, mark => {
+    finding = mark.finding.turned(symmetry, original)
+    (finding.situation.square, Mark { ..mark, finding })
+  })
+
+  <div class="panel version" id={symmetry.name} class.left-out={not @is_chosen[Int(symmetry)]}>
+    <label><input type="checkbox" checked={edit @is_chosen[Int(symmetry)]}/>{symmetry.label}</label>
+    <Thumbnail maze={@maze}>
+      <Highlights maze={@maze} marks={@marks}/>
+      <Tokens maze={@maze}/>
+      <Arrows marks={@marks}/>
+    </Thumbnail>
+    if picture.lookalike(original, symmetry) is some(twin) {
+      <small class="warning">"Looks the same as “{twin.label}”"</small>
+    }
+  </div>
+}
+
+view Downloads(survey: Frozen<Survey>) {
+  live situations = survey.findings.count(finding => @selection.includes(finding))
+  live versions = @selection.versions.size
+
+  fn download_pictures() {
+    for symmetry in @selection.versions {
+      download("maze-{symmetry.name}.svg", picture.to_svg(symmetry.maze(survey.design.maze)))
+    }
+  }
+
+  <section class="panel">
+    <h2>"Export"</h2>
+    <p class="muted">
+      "Every version has exactly the same rewards, and its predictions turn with it."
+    </p>
+    <label>
+      <input type="checkbox" checked={edit @only_separating}/>"Only situations that separate"
+    </label>
+    <p id="contents" role="status">
+      if @versions == 0 {
+        "Tick at least one version."
+      } else {
+        "{@versions.with_noun("version", "versions")} × {@situations.with_noun("situation", "situations")}"
+      }
+    </p>
+    <Download
+      label="Mazes (JSON)"
+      is_main={true}
+      on.press={download("mazes.json", exporting.to_json(survey.value, @selection))}
+    >
+      "Each grid with its best moves, for your experiment. It can be opened here again."
+    </Download>
+    <Download
+      label="Predictions (CSV)"
+      on.press={download("predictions.csv", exporting.to_csv(survey.value, @selection))}
+    >
+      "Best moves and what every move is worth, for your analysis."
+    </Download>
+    <Download label="Pictures (SVG)" on.press={download_pictures()}>
+      "A file for each version, with no predictions, for your participants."
+    </Download>
+  </section>
+}
+
+view Download(label: Str, is_main: Bool = false, on.press, children: view()) {
+  <div class="download">
+    <button class.primary={is_main} disabled={@selection.versions.is_empty()} on.click={on.press()}>
+      <Icon name={icons.download}/>{label}
+    </button>
+    <small class="muted">children()</small>
+  </div>
+}
+
+fn download(name: Str, contents: Str) {
+  Files.download(Files.from_bytes(name, "application/octet-stream", contents))
+}
