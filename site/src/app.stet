@@ -1,44 +1,46 @@
+import widgets/shortcuts
 import widgets/tabs
 import widgets/toasts
 import widgets/tooltips
+import ./commands
 import ./state/analysis
+import ./state/screens { Screen }
 import ./views/designing { Designing }
+import ./views/help { Help }
 import ./views/top_bar { TopBar }
 import ./views/versions { Versions }
 import ./views/walking { Walking }
 
-table Screen | title: Str {
-  design     | "Design"
-  walk       | "Walk"
-  versions   | "Export"
-}
-
-var screen = Screen.design
-
 view Page() {
-  <div class="app">
+  var listener = shortcuts.Listener()
+
+  <div
+    class="app"
+    on.keydown={if @listener.press(event, commands.all) is some(command) { commands.run(command) }}
+  >
     <TopBar>
       <tabs.Tabs
         id="screens"
         aria-label="Screens"
         items={Screen.all}
-        selected={@screen}
-        on.select={@screen = value}
+        selected={screens.current}
+        on.select={screens.show(value)}
       >
         view label(tab) { {tab.title} }
       </tabs.Tabs>
     </TopBar>
     <main><tabs.Panel id="screens"><CurrentScreen/></tabs.Panel></main>
+    if screens.shows_help { <Help on.close={screens.set_help(false)}/> }
     <toasts.ToastList/>
     <tooltips.Tooltips/>
   </div>
 }
 
 view CurrentScreen() {
-  if @screen == :design {
+  if screens.current == :design {
     <Designing/>
   } else if analysis.current is some(survey) {
-    if @screen == :walk { <Walking survey={survey}/> } else { <Versions survey={survey}/> }
+    if screens.current == :walk { <Walking survey={survey}/> } else { <Versions survey={survey}/> }
   } else {
     <p class="hint" role="status">"Working out the predictions…"</p>
   }

@@ -89,3 +89,39 @@ test "a saved design that's damaged gives way to the first example" {
   tab.reload()
   expect squares_with(tab, ".wall") == first_walls
 }
+
+test "shortcuts choose a brush, undo, change the screen and open the help" {
+  tab = open_tab("/")
+  tab.focus(css("#maze"))
+  for key in ["l", "left", "enter"] { tab.press(key) }
+  expect squares_with(tab, ".ice") == "f1 f2 c3 f3"
+  tab.press("ctrl+z")
+  expect squares_with(tab, ".ice") == "f1 f2 f3"
+  for key in ["g", "w", "?"] { tab.press(key) }
+  expect tab.is_visible("Separating squares")
+  tab.click("Close")
+  expect tab.is_visible("Your walk") and not tab.is_visible("Separating squares")
+}
+
+test "an undo in the middle of a stroke takes back just that stroke, and ends it" {
+  tab = open_tab("/")
+  paint(tab, "Erase", ["f1"])
+  point_to(tab, "f2")
+  tab.pointer_down()
+  tab.press("ctrl+z")
+  point_to(tab, "f3")
+  tab.pointer_up()
+  expect squares_with(tab, ".ice") == "f2 f3"
+}
+
+test "two fingers don't draw a line between them" {
+  tab = open_tab("/")
+  tab.click("Slippery")
+  tab.finger_down(css("#maze"), 50.0, 250.0, finger: 1)
+  tab.finger_down(css("#maze"), 250.0, 250.0, finger: 2)
+  tab.finger_move(css("#maze"), 60.0, 250.0, finger: 1)
+  tab.finger_up(finger: 1)
+  tab.finger_up(finger: 2)
+  tab.reload()
+  expect squares_with(tab, ".ice") == "f1 f2 a3 c3 f3"
+}

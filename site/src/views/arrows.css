@@ -4,8 +4,8 @@
 .quiet { opacity: 0.7 }
 .quiet .head { transform: translateY(-3px) scale(0.68) }
 
-.swatch { width: 1em; height: 1em; flex: none }
-.name { display: inline-flex; align-items: center; gap: 0.35em; white-space: nowrap }
+.swatch { width: 1em; height: 1em; flex: none; align-self: center }
+.name { display: inline-flex; align-items: baseline; gap: 0.35em; white-space: nowrap }
 
 .highlight { fill: var(--highlight); stroke: var(--highlight-edge); stroke-width: 5 }
 .detour { fill-opacity: 0.4; stroke-width: 3; stroke-dasharray: 9 7 }

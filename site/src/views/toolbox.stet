@@ -3,14 +3,14 @@ import icons { Icon }
 import ../rules/maze { Brush, Points }
 import ../state/painting
 
-pub table Tool | brush: Brush? | label: Str | hint: Str {
-  inspect      | none          | "Inspect"  | "Pick a square to see each strategy's reasons, or a brush to paint."
-  wall         | :wall         | "Wall"     | "Drag to paint walls, which nobody can enter."
-  reward       | :reward       | "Reward"   | "Click to place a reward, which pays once."
-  penalty      | :penalty      | "Penalty"  | "Drag to paint penalties, which cost points on every visit."
-  ice          | :ice          | "Slippery" | "Drag to paint slippery floor. A move off it may veer to either side."
-  start        | :start        | "Start"    | "Click where the participant begins."
-  erase        | :floor        | "Erase"    | "Drag to clear squares back to plain floor."
+pub table Tool | key: Str | brush: Brush? | label: Str | hint: Str {
+  inspect      | "i"      | none          | "Inspect"  | "Pick a square to see each strategy's reasons, or a brush to paint."
+  wall         | "w"      | :wall         | "Wall"     | "Drag to paint walls, which nobody can enter."
+  reward       | "r"      | :reward       | "Reward"   | "Click to place a reward, which pays once."
+  penalty      | "p"      | :penalty      | "Penalty"  | "Drag to paint penalties, which cost points on every visit."
+  ice          | "l"      | :ice          | "Slippery" | "Drag to paint slippery floor. A move off it may veer to either side."
+  start        | "s"      | :start        | "Start"    | "Click where the participant begins."
+  erase        | "e"      | :floor        | "Erase"    | "Drag to clear squares back to plain floor."
 }
 
 table icon_for(tool: Tool) -> icons.Drawing {

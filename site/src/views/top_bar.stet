@@ -6,6 +6,7 @@ import widgets/toasts
 import ../rules/examples { Example }
 import ../rules/exporting
 import ../state/document
+import ../state/screens
 
 pub view TopBar(children: view()) {
   <header>
@@ -42,6 +43,9 @@ pub view TopBar(children: view()) {
       >
         <Icon name={icons.folder_open}/>"Open"
       </uploads.FileButton>
+      <button class="ghost" on.click={screens.set_help(true)}>
+        <Icon name={icons.info}/>"Help"
+      </button>
     </div>
   </header>
 }
