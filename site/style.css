@@ -46,3 +46,20 @@ html, body { background: light-dark(#f6f3ec, #191817) }
 
 /* Figures from before the last change fade, unless the new ones come almost at once. */
 .stale { opacity: 0.35; transition: opacity 0.1s 0.1s }
+
+@media (max-width: 68rem) {
+  .bench { grid-template-columns: 15.5rem minmax(0, 1fr) }
+  .results { grid-column: 1 / -1; grid-template-columns: repeat(auto-fit, minmax(min(20rem, 100%), 1fr)); align-items: start }
+}
+
+/* On a phone, the brushes or the walking buttons come right under the board, and the sliders last. */
+@media (max-width: 46rem) {
+  .app { padding-inline: 0.75rem }
+  .bench { grid-template-columns: minmax(0, 1fr); gap: 0.6rem }
+  .controls, .stage { display: contents }
+  .controls > :first-child { order: 1 }
+  .results { order: 2 }
+  .stage > :last-child { order: 3 }
+  .controls > :not(:first-child) { order: 4 }
+  .stage > .hint { min-height: 2lh }
+}

@@ -1,5 +1,5 @@
 // The figures in the page tests were worked out by hand, or by a separate solver.
-import test_tabs { css, open_tab }
+import test_tabs { css, open_tab, role }
 import ./reading { arrows_on, squares_with }
 
 with test_tabs
@@ -36,4 +36,18 @@ test "each strategy has its average score, and a route that can be hidden" {
   expect tab.count(css(".route.loss_averse [x1='250'][y1='250'][x2='250'][y2='150']")) == 1
   tab.click("Show route: Loss-averse")
   expect tab.count(css(".route.loss_averse")) == 0 and tab.count(css(".route")) == 2
+}
+
+test "every screen fits a phone" {
+  tab = open_tab("/")
+  tab.resize(360, 740)
+  for screen in ["Walk", "Export", "Design"] {
+    tab.click(role(:tab, screen))
+    expect not tab.overflows_horizontally(css("html"))
+  }
+}
+
+test "nothing that's done at random breaks the page" {
+  set_time_limit(120s)
+  open_tab("/").run_random_steps(60)
 }

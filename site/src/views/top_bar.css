@@ -5,3 +5,5 @@ p { margin: 0; font-size: 0.85rem; color: var(--muted-foreground) }
 
 .example { display: grid; padding-block: 0.2rem; text-align: start }
 .example small { color: var(--muted-foreground) }
+
+header :global([role="tab"]) { padding-inline: 0.8rem; font-size: 1.05rem; font-weight: 600 }
