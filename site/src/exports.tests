@@ -43,6 +43,7 @@ test "an exported file opens again, and any other file changes nothing" {
   load_example(tab, "The toll gate")
   tab.click("Export")
   tab.click("Mazes (JSON)")
+  wait(1s)
 
   other = open_tab("/", browser: "colleague")
   other.add_file("notes.json", "application/json", `{"design":{"maze":["S"]}}`.bytes)

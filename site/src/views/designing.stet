@@ -14,7 +14,11 @@ pub view Designing() {
   <div class="bench">
     <div class="controls"><Toolbox/><Settings/></div>
     <div class="stage">
-      <ToolHint/>
+      if analysis.is_ready {
+        <ToolHint/>
+      } else {
+        <p class="hint">"Working out the predictions…"</p>
+      }
       <Canvas/>
       <Legend/>
       <StrategyCards/>

@@ -98,8 +98,21 @@ view Downloads(survey: Frozen<Survey>) {
 }
 
 view Download(label: Str, is_main: Bool = false, on.press, children: view()) {
+  // The largest maze's files take seconds to write, so the button shows that it's busy first.
+  action press() {
+    skip if running
+
+    await sleep(40ms)
+    await on.press()
+  }
+
   <div class="download">
-    <button class.primary={is_main} disabled={@selection.versions.is_empty()} on.click={on.press()}>
+    <button
+      class.primary={is_main}
+      disabled={@selection.versions.is_empty()}
+      aria-busy={press.running}
+      on.click={press()}
+    >
       <Icon name={icons.download}/>{label}
     </button>
     <small class="muted">children()</small>

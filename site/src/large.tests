@@ -1,0 +1,22 @@
+import test_tabs { becomes_true, css, open_tab }
+
+with test_tabs
+
+// All slippery, with six rewards around the start and twenty moves, which is about as many
+// situations as a maze can have.
+const largest = """
+  \{"move_limit": 20, "loss_weight_quarters": 20, "maze": [
+    "~ ~ ~ ~ ~ ~ ~ ~ ~", "~ ~ ~ ~ -3 ~ ~ ~ ~", "~ ~ ~ ~ ~ ~ ~ ~ ~",
+    "~ ~ ~ A+1 B+2 C+3 ~ ~ ~", "~ ~ ~ ~ S ~ ~ ~ ~", "~ ~ ~ D+4 E+5 F+9 ~ ~ ~",
+    "~ ~ ~ ~ ~ ~ ~ ~ ~", "~ ~ ~ ~ -9 ~ ~ ~ ~", "~ ~ ~ ~ ~ ~ ~ ~ ~"]}
+  """
+
+test "a large maze shows no old predictions while it's being worked out" {
+  set_time_limit(120s)
+  tab = open_tab("/")
+  expect tab.count(css("#maze .arrow")) > 0
+  tab.store(:local, "design", largest)
+  expect tab.count(css("#maze .ice")) == 72 and tab.count(css("#maze .arrow")) == 0
+  expect tab.is_visible("Working out the predictions…")
+  expect becomes_true(10s, () => tab.count(css("#maze .arrow")) > 0)
+}
