@@ -1,11 +1,11 @@
 // Works out what strategy.stet defines, and remembers each situation that it has solved.
-import ./choice { Compass, Worths, best_moves, highest }
+import ./choice { Compass, Worths, best_moves, has_any, highest }
 import ./design { Design, Weight, face_value }
 import ./grid { Direction }
 import ./strategy {
   Prediction, Strategy, best_worth, is_right, move_worth, scales, share, worth_to,
 }
-import ./trial { Situation, can_move, certain, chance, land }
+import ./trial { Situation, can_move, certain, chance, is_over, land }
 
 pub type Planner { pub readonly design: Design, solved: Map<(Weight, Situation), i128> }
   claim every question, worth in @solved { worth == best_worth(@design, question.0, question.1) }
@@ -15,6 +15,17 @@ pub fn Planner.new(take design: Design) -> Planner { Planner { design, solved: M
 pub fn Planner.predict(edit self, from: Situation) -> Prediction {
   claim is_right(@design, from, result)
   claim identical(@design, old @design)
+
+  // No strategy is sent into a wall, or left without a move while the trial goes on.
+  claim every strategy: Strategy {
+    every move: Direction {
+      if result.of(strategy).at(move) {
+        from.square.toward(move) is some(next) and @design.maze.tile(next) != :wall
+      }
+    }
+  }
+
+  claim every strategy: Strategy { has_any(result.of(strategy)) != is_over(@design.maze, from) }
 
   Prediction {
     planner: best_moves(@worths(:planner, from)),

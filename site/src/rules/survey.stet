@@ -1,7 +1,7 @@
 // The predictions for every reachable situation, and the squares where they disagree.
 import ./choice { Compass, has_any }
 import ./design { Design }
-import ./grid { Square }
+import ./grid { Direction, Square }
 import ./maze { Maze }
 import ./planner { Planner }
 import ./reach { are_the_reachable, reachable }
@@ -24,6 +24,15 @@ pub fn Finding.turned(self, symmetry: Symmetry, maze: Maze) -> Finding {
 pub fn Finding.is_choice(self) -> Bool { has_any(@prediction.planner) }
 
 pub fn Finding.separates_any(self, pairs: [Pair]) -> Bool {
+  // No move that a participant makes here can be credited to both of the pair's strategies.
+  claim if result {
+    any pair in pairs {
+      every move: Direction {
+        not (@prediction.of(pair.first).at(move) and @prediction.of(pair.second).at(move))
+      }
+    }
+  }
+
   pairs.any(pair => @prediction.separates(pair))
 }
 
