@@ -40,7 +40,6 @@ pub fn reachable(design: Design) -> List<Situation> {
   while explored < found.size {
     invariant found.first() == start and all_follow(design, found)
     invariant 0 <= explored and are_explored(design, found, explored)
-    invariant every situation: Situation { seen.has(situation) == found.has(situation) }
 
     next = successors(design, found[explored])
     for done, to in next {

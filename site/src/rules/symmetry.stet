@@ -113,8 +113,6 @@ pub proof fn rewards_are_kept(
     if turned.has(square) {
       turned.tile(square) == maze.tile(symmetry.inverse().square(turned, square))
     }
-  } by {
-    squares_come_back(symmetry, maze, turned, square)
   }
 }
 

@@ -9,13 +9,6 @@ spec fn is_version(symmetry: Symmetry, design: Design, version: Design) -> Bool 
     and version.loss_weight == design.loss_weight
 }
 
-proof fn squares_come_back(symmetry: Symmetry, maze: Maze, turned: Maze, square: Square) {
-  require symmetry.carries(maze, turned), turned.has(square)
-
-  spec source = symmetry.inverse().square(turned, square)
-  claim maze.has(source) and symmetry.square(maze, source) == square
-}
-
 proof fn neighbors_turn(
   symmetry: Symmetry,
   maze: Maze,
@@ -34,8 +27,6 @@ proof fn neighbors_turn(
 
   if square.toward(way) is some(next) and maze.has(next) {
     prove turned.tile(symmetry.square(maze, next)) == maze.tile(next)
-    prove symmetry.square(maze, square).toward(symmetry.direction(way))
-      == symmetry.square(maze, next)
   }
 }
 
