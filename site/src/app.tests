@@ -31,6 +31,10 @@ test "each strategy has its average score, and a route that can be hidden" {
   tab = open_tab("/")
   expect tab.texts(css(".score")) == ["5.40", "3.00", "5.00"]
 
+  // The full planner gets from f3 to g3 six times in ten.
+  expect tab.attribute(css(".route.planner [x1='550'][y1='250'][x2='650']"), "stroke-width")
+    == "5.8"
+
   // The loss-averse strategy goes by c3 and c1 to a1.
   expect tab.count(css(".route.loss_averse line")) == 5
   expect tab.count(css(".route.loss_averse [x1='250'][y1='250'][x2='250'][y2='150']")) == 1

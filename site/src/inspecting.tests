@@ -65,3 +65,10 @@ test "a maze that separates nothing gets advice" {
   load_example(tab, "Empty floor")
   expect tab.is_visible("Paint a reward, so that there's something to plan for.")
 }
+
+test "the inspector opens on the situation that the board shows" {
+  tab = open_tab("/")
+  load_example(tab, "The orchard")
+  expect tab.value("Situation") == "6 moves left, nothing collected"
+  expect tab.texts(css("mark")) == ["7.00", "7.00", "2.00", "2.00", "7.00", "7.00"]
+}

@@ -125,3 +125,12 @@ test "two fingers don't draw a line between them" {
   tab.reload()
   expect squares_with(tab, ".ice") == "f1 f2 a3 c3 f3"
 }
+
+test "a touch that's interrupted paints nothing" {
+  tab = open_tab("/")
+  tab.click("Wall")
+  tab.finger_down(css("#maze"), 50.0, 250.0)
+  expect squares_with(tab, ".wall") != first_walls
+  tab.cancel_touch()
+  expect squares_with(tab, ".wall") == first_walls
+}

@@ -62,4 +62,24 @@ test "the chart counts the squares for each limit, and a bar sets that limit" {
   expect tab.count(css("#limits .count")) == 0
   wait(1s)
   expect tab.count(css("#limits .count", text: "0")) == 20
+
+  // The orchard has no penalties, so no limit separates this pair.
+  load_example(tab, "The orchard")
+  wait(1s)
+  tab.click(css("#planner_vs_loss_averse"))
+  wait(1s)
+  expect tab.count(css("#limits .count", text: "0")) == 20
+}
+
+test "squares that are cut off come back while the slider is held" {
+  tab = open_tab("/")
+  box = tab.bounding_box("Width")
+  tab.point_at("Width", 2.0, box.height / 2.0)
+  tab.pointer_down()
+  expect squares_with(tab, ".reward") == "a1"
+  tab.point_at("Width", box.width - 2.0, box.height / 2.0)
+  tab.pointer_up()
+  expect tab.value("Width") == "9" and squares_with(tab, ".reward") == "a1 g2 d5"
+  tab.click("Undo")
+  expect tab.value("Width") == "7" and tab.is_disabled("Undo")
 }

@@ -15,6 +15,8 @@ test "a walk is scored, logged and compared with each strategy" {
   tab = walk("The toll gate", ["up", "up", "right", "right", "right", "right", "right"])
   expect tab.texts(css("dd")) == ["4", "0", "f1"] and tab.is_visible("You're out of moves.")
   expect tab.texts(css("#fit b")) == ["3 of 3", "1 of 3", "0 of 3"]
+  expect (tab.attribute(css(".short_sighted .track span"), "style") else "").contains("33%")
+  expect (tab.attribute(css(".walker"), "style") else "").contains("(550px, 50px)")
   expect tab.texts(css("#log td:nth-child(2)")).join(" ") == "★ a3 a2 ★ a1 b1 ★ c1 d1 e1"
   expect tab.texts(css("#log td:nth-child(4)")).join(" ") == "0 0 0 0 −5 0 9"
   expect tab.count(css("#log [aria-label='Full planner']")) == 7
