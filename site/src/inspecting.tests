@@ -64,6 +64,7 @@ test "a maze that separates nothing gets advice" {
     and squares_with(tab, ".highlight") == ""
   load_example(tab, "Empty floor")
   expect tab.is_visible("Paint a reward, so that there's something to plan for.")
+  expect tab.is_visible("There are no predictions without a reward.")
 }
 
 test "the inspector opens on the situation that the board shows" {

@@ -34,6 +34,7 @@ pub view Inspector(survey: Frozen<Survey>, square: Square) {
 
 fn why_no_choice(survey: Survey, square: Square) -> Text {
   if survey.design.maze.tile(square) == :wall { return "This is a wall." }
+  if not survey.design.maze.has_any_reward() { return "There are no predictions without a reward." }
   if survey.findings.any(finding => finding.situation.square == square) {
     return "Nobody has a move to choose here, since the trial is over."
   }
