@@ -1,71 +1,213 @@
-// Checks the planner against a slow model that tries every path. The model shares no rules with it:
-// it has its own board, from which it rubs out the rewards that it collects.
+// Checks surveys against a slow model. The model shares no rules with them: it has its own board,
+// from which it rubs out the rewards that it collects, and it finds for itself where it can get to.
 import ./choice { listed }
 import ./design { Design, Lookahead, Weight }
+import ./examples { Example }
 import ./grid { Direction }
-import ./maze { Tile }
-import ./planner { Planner }
-import ./samples { Sketch }
+import ./maze { Letter, Tile }
+import ./samples { Sketch, crowded_design }
 import ./strategy { Strategy }
-import ./trial { Slip, opening }
+import ./survey { Survey }
+import ./trial { Slip }
+import ./notation
 
-data Walker { rows: List<List<Tile>>, x: Int, y: Int, moves: Int, slip: F64, fear: F64 }
+// `slip` is in tenths, and `fear` in quarters.
+data Walker { rows: List<List<Tile>>, x: Int, y: Int, moves: Int, slip: Int, fear: Int = 4 }
+
+// This can be quartered, and then divided by twenty on each of twenty moves, with no rounding.
+const one_point: i128 = 4 * 104_857_600_000_000_000_000_000_000
+
+const steps = [
+  (Direction.up, 0, -1),
+  (Direction.right, 1, 0),
+  (Direction.down, 0, 1),
+  (Direction.left, -1, 0),
+]
 
 fn Walker.tile(self, dx: Int, dy: Int) -> Tile { @rows.get(@y + dy)?.get(@x + dx) else :wall }
 
-fn Walker.options(self) -> List<(Direction, F64)> {
+fn Walker.letters(self) -> List<Letter> {
+  @rows.flat_map(row => row.filter_map(tile => if tile is :reward(letter, _) {
+    letter
+  } else {
+    none
+  }))
+}
+
+fn Walker.choices(self) -> List<(Direction, Int, Int)> {
   if @moves == 0 or not @rows.any(row => row.any(tile => tile is :reward(_, _))) { return [] }
-  [(Direction.up, 0, -1), (Direction.right, 1, 0), (Direction.down, 0, 1), (Direction.left, -1, 0)]
-    .filter(((_, dx, dy)) => @tile(dx, dy) != :wall)
-    .map(((direction, dx, dy)) => (direction, @aim(dx, dy)))
+  steps.filter(((_, dx, dy)) => @tile(dx, dy) != :wall)
 }
 
-fn Walker.aim(self, dx: Int, dy: Int) -> F64 {
-  if @tile(0, 0) != :ice { return @go(dx, dy) }
-  (1.0 - @slip) * @go(dx, dy) + @slip * (@go(dy, dx) + @go(-dy, -dx)) / 2.0
+// The ways that a move may really go, each with its chance in twentieths.
+fn Walker.outcomes(self, dx: Int, dy: Int) -> List<(Int, Int, Int)> {
+  if @tile(0, 0) != :ice or @slip == 0 { return [(20, dx, dy)] }
+  [(2 * (10 - @slip), dx, dy), (@slip, dy, dx), (@slip, -dy, -dx)]
 }
 
-fn Walker.go(self, dx: Int, dy: Int) -> F64 {
-  var next = Walker { ..self, moves: @moves - 1 }, points = 0.0
+fn Walker.after(self, dx: Int, dy: Int) -> Walker {
+  var next = Walker { ..self, moves: @moves - 1 }
   if @tile(dx, dy) != :wall { (next.x, next.y) = (@x + dx, @y + dy) }
-  if @tile(dx, dy) is :penalty(lost) { points = -F64(lost) * @fear }
-  if @tile(dx, dy) is :reward(_, won) {
-    points = F64(won)
-    next.rows[next.y][next.x] = :floor
+  if @tile(dx, dy) is :reward(_, _) { next.rows[next.y][next.x] = :floor }
+  next
+}
+
+fn Walker.gain(self, dx: Int, dy: Int) -> i128 {
+  match @tile(dx, dy) {
+    :reward(_, won) => one_point * i128(won)
+    :penalty(lost) => -one_point * i128(lost * @fear) / 4
+    else => 0
+  }
+}
+
+fn Walker.options(self, edit known: Map<Walker, i128>) -> List<(Direction, i128)> {
+  var options = List<(Direction, i128)>()
+  for (move, aim_x, aim_y) in @choices() {
+    var total: i128 = 0
+    for (odds, dx, dy) in @outcomes(aim_x, aim_y) {
+      total += i128(odds) * (@gain(dx, dy) + @after(dx, dy).prospects(edit known))
+    }
+
+    options.push((move, total / 20))
   }
 
-  points + (next.options().map(option => option.1).max() else 0.0)
+  options
 }
 
-type FewMoves = Int where 1 <= it <= 4
+fn Walker.prospects(self, edit known: Map<Walker, i128>) -> i128 {
+  if known.get(self) is some(worth) { return worth }
+  best = @options(edit known).map(option => option.1).max() else 0
+  known[self] = best
+  best
+}
 
-test "the planner agrees with the model" (
+// What one strategy makes of a situation. `points` has a place for each direction.
+pub data Opinion { best: List<Direction>, points: List<F64?> }
+
+fn Walker.opinion(self, edit known: Map<Walker, i128>) -> Opinion {
+  options = @options(edit known)
+  Opinion {
+    best: options
+      .filter(option => options.all(other => other.1 <= option.1))
+      .map(option => option.0),
+    points: Direction.all.map(
+      move => options
+        .first_where(option => option.0 == move)
+        .map(option => F64(option.1) / F64(one_point))
+    ),
+  }
+}
+
+pub fn Opinion.has_points(self, points: [F64?], rounding: F64) -> Bool {
+  points.size == @points.size and every at, worth in @points {
+    (worth is none) == (points[at] is none)
+      and ((worth else 0.0) - (points[at] else 0.0)).abs() < rounding
+  }
+}
+
+// A situation, as the files name it.
+pub data Place { square: Text, moves_left: Int, collected: List<Text> }
+
+pub data Verdict { planner: Opinion, short_sighted: Opinion, loss_averse: Opinion }
+
+pub fn Verdict.opinions(self) -> List<Opinion> { [@planner, @short_sighted, @loss_averse] }
+
+pub fn Verdict.is_choice(self) -> Bool { not @planner.best.is_empty() }
+
+// The names of the pairs whose best moves have nothing in common.
+pub fn Verdict.separates(self) -> List<Text> {
+  [
+    ("planner_vs_short_sighted", @planner, @short_sighted),
+    ("planner_vs_loss_averse", @planner, @loss_averse),
+    ("short_sighted_vs_loss_averse", @short_sighted, @loss_averse),
+  ]
+    .filter(((_, one, other)) => @is_choice() and not one.best.any(move => other.best.has(move)))
+    .map(pair => "{pair.0}")
+}
+
+// The model's verdict on every situation that it can get into.
+pub fn verdicts(design: Design) -> Map<Place, Verdict> {
+  maze = design.maze
+  first = Walker {
+    rows: maze.rows,
+    x: maze.start.x,
+    y: maze.start.y,
+    moves: design.move_limit,
+    slip: design.slip,
+  }
+
+  var found = Map<Place, Verdict>(), known = Map<Walker, i128>(), waiting: List<Walker> = [first]
+  while waiting.pop() is some(walker) {
+    left = walker.letters()
+    place = Place {
+      square: "{Char('a' + u8(walker.x))}{walker.y + 1}",
+      moves_left: walker.moves,
+      collected: first.letters()
+        .filter(letter => not left.has(letter))
+        .map(letter => letter.name.upper_ascii())
+        .sorted(),
+    }
+
+    if found.has(place) { continue }
+    found[place] = Verdict {
+      planner: walker.opinion(edit known),
+      short_sighted: Walker { ..walker, moves: min(walker.moves, design.lookahead) }.opinion(
+        edit known
+      ),
+      loss_averse: Walker { ..walker, fear: design.loss_weight }.opinion(edit known),
+    }
+
+    for (_, aim_x, aim_y) in walker.choices() {
+      for (_, dx, dy) in walker.outcomes(aim_x, aim_y) { waiting.push(walker.after(dx, dy)) }
+    }
+  }
+
+  found
+}
+
+fn expect_agreement(design: Design) {
+  var expected = verdicts(design)
+  for finding in Survey(design).findings {
+    place = Place {
+      square: finding.situation.square.name(),
+      moves_left: finding.situation.moves_left,
+      collected: finding.situation.collected(design.maze).map(letter => "{letter.label}"),
+    }
+
+    expect expected.has(place)
+    verdict = expected.swap_remove(place) else continue
+    expect finding.prediction.separated_pairs().map(pair => "{pair.name}") == verdict.separates()
+    for at, opinion in verdict.opinions() {
+      expect listed(finding.prediction.of(Strategy.all[at])) == opinion.best
+      expect opinion.has_points(Direction.all.map(move => finding.points[at].at(move)), 1e-9)
+    }
+  }
+
+  expect expected.keys() == []
+}
+
+type FewMoves = Int where 1 <= it <= 8
+
+test "a survey agrees with the model in every situation" (
   sketch: Sketch,
-  strategy: Strategy,
   move_limit: FewMoves,
   slip: Slip,
   lookahead: Lookahead,
   loss_weight: Weight,
 ) {
-  maze = sketch.maze()
-  options = Walker {
-    rows: maze.rows,
-    x: maze.start.x,
-    y: maze.start.y,
-    moves: if strategy == :short_sighted { min(lookahead, move_limit) } else { move_limit },
-    slip: F64(slip) / 10.0,
-    fear: if strategy == :loss_averse { F64(loss_weight) / 4.0 } else { 1.0 },
-  }.options()
+  expect_agreement(Design { maze: sketch.maze(), move_limit, slip, lookahead, loss_weight })
+}
 
-  // After four moves, worths that differ at all differ by far more than this.
-  rounding = 1e-9
-  var planner = Planner(Design { maze, move_limit, slip, lookahead, loss_weight })
-  points = planner.points(strategy, opening(maze, move_limit))
-  for (move, worth) in options {
-    expect ((points.at(move) else 999.0) - worth).abs() < rounding
-  }
+test "they agree in a crowded maze" (seed: u32) { expect_agreement(crowded_design(seed)) }
 
-  best = options.filter(option => options.all(other => other.1 < option.1 + rounding))
-  prediction = planner.predict(opening(maze, move_limit))
-  expect listed(prediction.of(strategy)) == best.map(option => option.0)
+test "they agree on the examples" { expect_agreement(each(Example.all).design()) }
+
+test "they agree over twenty moves, in a maze where each lookahead cuts something off" {
+  maze = notation.drawn("A+2 . -1 B+9\nS ~ # #\n-3 ~ . C+4")
+  design = Design { maze, move_limit: 20, slip: 3, lookahead: each(1..7) }
+  expect_agreement(design)
+  expect verdicts(design).any(
+    (place, verdict) => not place.collected.is_empty()
+      and verdict.separates().has("planner_vs_short_sighted")
+  )
 }

@@ -27,6 +27,17 @@ test "the limit and the lookahead decide what's in reach" {
   expect first_moves(Design { maze: fork, move_limit: 5 })[0] == [:left]
 }
 
+test "the short-sighted strategy sees as far as its lookahead, and not a square further" {
+  lookahead = each(1..7)
+  for distance in [lookahead, lookahead + 1] {
+    walls = "# ".repeat(distance + 2)
+    maze = drawn(". S {". ".repeat(distance - 1)}A+9\n{walls}\n{walls}")
+    sighted: List<Direction> = if distance == lookahead { [:right] } else { [:right, :left] }
+    expect first_moves(Design { maze, move_limit: lookahead + 1, lookahead })
+      == [[:right], sighted, [:right]]
+  }
+}
+
 test "with moves to spare, both orders tie" {
   expect first_moves(Design { maze: fork, move_limit: 7 })[0] == [:right, :left]
 }

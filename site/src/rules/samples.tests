@@ -1,4 +1,6 @@
 // What the tests share: squares by name, and generated mazes.
+import random
+import ./design { Design }
 import ./grid { Side, Square }
 import ./maze { Brush, Maze, Points }
 import ./notation
@@ -16,4 +18,26 @@ pub fn Sketch.maze(self) -> Maze {
   }
 
   maze
+}
+
+// A sketch is mostly bare floor, where the strategies seldom part. This is small and full, and has
+// more moves than the short-sighted strategy can see.
+pub fn crowded_design(seed: u32) -> Design {
+  var dice = random.new(seed)
+  brushes = [Brush.wall, :wall, :reward, :reward, :penalty, :penalty, :ice, :ice, :ice, :start]
+  (width, height) = (3 + dice.below(3), 3 + dice.below(2))
+  dabs = List.filled_by(width * height, _ => Dab {
+    square: Square { x: dice.below(width), y: dice.below(height) },
+    brush: brushes[dice.below(brushes.size)],
+    points: 1 + dice.below(9),
+  })
+
+  lookahead = 1 + dice.below(6)
+  Design {
+    maze: Sketch { width, height, dabs }.maze(),
+    move_limit: lookahead + 1 + dice.below(3),
+    slip: dice.below(9),
+    lookahead,
+    loss_weight: 4 + dice.below(17),
+  }
 }
