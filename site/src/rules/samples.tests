@@ -24,18 +24,15 @@ pub fn Sketch.maze(self) -> Maze {
 // more moves than the short-sighted strategy can see.
 pub fn crowded_design(seed: u32) -> Design {
   var dice = random.new(seed)
-  brushes = [Brush.wall, :wall, :reward, :reward, :penalty, :penalty, :ice, :ice, :ice, :start]
-  (width, height) = (3 + dice.below(3), 3 + dice.below(2))
-  dabs = List.filled_by(width * height, _ => Dab {
-    square: Square { x: dice.below(width), y: dice.below(height) },
-    brush: brushes[dice.below(brushes.size)],
-    points: 1 + dice.below(9),
-  })
-
+  (width, height) = (4 + dice.below(2), 3 + dice.below(2))
+  var squares = List.filled_by(width * height, at => Square { x: at % width, y: at / width })
+  dice.shuffle(edit squares)
+  brushes = [Brush.start, :reward, :reward, :reward, :penalty, :penalty, :penalty, :ice, :ice, :wall, :wall]
+  dabs = List.filled_by(brushes.size, at => Dab { square: squares[at], brush: brushes[at], points: 1 + dice.below(9) })
   lookahead = 1 + dice.below(6)
   Design {
     maze: Sketch { width, height, dabs }.maze(),
-    move_limit: lookahead + 1 + dice.below(3),
+    move_limit: lookahead + 2 + dice.below(4),
     slip: dice.below(9),
     lookahead,
     loss_weight: 4 + dice.below(17),
