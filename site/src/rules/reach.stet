@@ -74,6 +74,13 @@ fn successors(design: Design, from: Situation) -> List<Situation> {
 fn may_go(design: Design, from: Situation, way: Direction) -> Bool {
   claim if result { from.moves_left > 0 }
 
+  // Someone can go a way that they may choose, or slip sideways from one, and no other.
+  spec can_slip = design.maze.tile(from.square) == :ice and design.slip > 0
+  claim result == any move: Direction {
+    can_move(design.maze, from, move)
+      and (move == way or (can_slip and (move.dx == 0) != (way.dx == 0)))
+  }
+
   Direction.all.any(
     move => can_move(design.maze, from, move)
       and chance(design.maze, design.slip, from.square, move, way) > 0

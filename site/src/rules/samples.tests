@@ -27,8 +27,25 @@ pub fn crowded_design(seed: u32) -> Design {
   (width, height) = (4 + dice.below(2), 3 + dice.below(2))
   var squares = List.filled_by(width * height, at => Square { x: at % width, y: at / width })
   dice.shuffle(edit squares)
-  brushes = [Brush.start, :reward, :reward, :reward, :penalty, :penalty, :penalty, :ice, :ice, :wall, :wall]
-  dabs = List.filled_by(brushes.size, at => Dab { square: squares[at], brush: brushes[at], points: 1 + dice.below(9) })
+  brushes = [
+    Brush.start,
+    :reward,
+    :reward,
+    :reward,
+    :penalty,
+    :penalty,
+    :penalty,
+    :ice,
+    :ice,
+    :wall,
+    :wall,
+  ]
+  dabs = List.filled_by(brushes.size, at => Dab {
+    square: squares[at],
+    brush: brushes[at],
+    points: 1 + dice.below(9),
+  })
+
   lookahead = 1 + dice.below(6)
   Design {
     maze: Sketch { width, height, dabs }.maze(),

@@ -1,6 +1,6 @@
 // The three strategies, and the definition of what each one chooses. The spec functions here are
 // never run. planner.stet is proved to give the same answers, and much faster.
-import ./choice { Moves, separate }
+import ./choice { Moves, has_any, separate }
 import ./design { Design, Weight, face_value }
 import ./grid { Direction }
 import ./trial { Situation, can_move, certain, chance, land, max_moves }
@@ -15,6 +15,15 @@ pub table Pair                 | first: Strategy | second: Strategy {
   planner_vs_short_sighted     | :planner        | :short_sighted
   planner_vs_loss_averse       | :planner        | :loss_averse
   short_sighted_vs_loss_averse | :short_sighted  | :loss_averse
+}
+
+// Every two strategies are compared, and none with itself.
+claim every one: Strategy {
+  every other: Strategy {
+    (one != other) == any pair: Pair {
+      (pair.first == one and pair.second == other) or (pair.first == other and pair.second == one)
+    }
+  }
 }
 
 // Each strategy's best moves in one situation.
@@ -32,7 +41,11 @@ pub fn Prediction.separates(self, pair: Pair) -> Bool {
   separate(@of(pair.first), @of(pair.second))
 }
 
-pub fn Prediction.separated_pairs(self) -> List<Pair> { Pair.all.filter(pair => @separates(pair)) }
+pub fn Prediction.separated_pairs(self) -> List<Pair> {
+  claim every pair: Pair { result.has(pair) == @separates(pair) }
+
+  Pair.all.filter(pair => @separates(pair))
+}
 
 // The powers of `certain`. A worth is multiplied by the one for the moves that are left, which
 // keeps it a whole number, so that a tie is exactly a tie.
@@ -51,6 +64,23 @@ pub spec fn is_right(design: Design, from: Situation, prediction: Prediction) ->
       prediction.of(strategy).at(move) == is_best(design, strategy, from, move)
     }
   }
+}
+
+// There's a move to choose, and none is among the best for both of the pair's strategies.
+pub spec fn tells_apart(design: Design, from: Situation, pair: Pair) -> Bool {
+  (any move: Direction { can_move(design.maze, from, move) }) and every move: Direction {
+    not (is_best(design, pair.first, from, move) and is_best(design, pair.second, from, move))
+  }
+}
+
+// A right prediction separates just the pairs that its situation tells apart.
+pub proof fn separates_rightly(design: Design, from: Situation, prediction: Prediction) {
+  require is_right(design, from, prediction)
+  claim every pair: Pair {
+    prediction.separates(pair) == tells_apart(design, from, pair)
+  }
+
+  claim has_any(prediction.planner) == any move: Direction { can_move(design.maze, from, move) }
 }
 
 pub spec fn is_best(design: Design, strategy: Strategy, from: Situation, move: Direction) -> Bool {

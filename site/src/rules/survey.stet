@@ -24,6 +24,8 @@ pub fn Finding.turned(self, symmetry: Symmetry, maze: Maze) -> Finding {
 pub fn Finding.is_choice(self) -> Bool { has_any(@prediction.planner) }
 
 pub fn Finding.separates_any(self, pairs: [Pair]) -> Bool {
+  claim result == any pair in pairs { @prediction.separates(pair) }
+
   // No move that a participant makes here can be credited to both of the pair's strategies.
   claim if result {
     any pair in pairs {
@@ -84,6 +86,8 @@ pub type Surveyor { planner: Planner, situations: List<Situation>, latest_first:
   }
 
 pub fn Surveyor.new(design: Design) -> Surveyor {
+  claim identical(result.planner.design, design)
+
   Surveyor { planner: Planner(design), situations: reachable(design), latest_first: [] }
 }
 
@@ -110,6 +114,8 @@ fn Surveyor.predict_one(edit self) {
 }
 
 pub fn Survey.new(design: Design) -> Survey {
+  claim identical(result.design, design)
+
   var surveyor = Surveyor(design)
   surveyor.work(surveyor.situations.size) else panic("that was every situation")
 }
