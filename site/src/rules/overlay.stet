@@ -9,6 +9,10 @@ pub type Highlight = plain | direct | detour
 // The arrows and the highlight come from the same finding, so they can't contradict each other.
 pub data Mark { finding: Finding, highlight: Highlight }
 
+spec fn Mark.could_show(self, finding: Finding, pairs: [Pair]) -> Bool {
+  if @highlight == :plain { finding.is_choice() } else { finding.separates_any(pairs) }
+}
+
 // A mark for each square that can be reached.
 pub fn marks(survey: Survey, pairs: [Pair]) -> Map<Square, Mark> {
   // No square that separates is missed.
@@ -21,6 +25,30 @@ pub fn marks(survey: Survey, pairs: [Pair]) -> Map<Square, Mark> {
   // No other square is highlighted.
   claim every square, mark in result {
     if mark.highlight != :plain { survey.is_evidence(mark.finding, square, pairs) }
+  }
+
+  // Just the reachable squares have marks, so just the others are drawn as out of reach, and each
+  // has its own arrows.
+  claim every finding in survey.findings { result.has(finding.situation.square) }
+  claim every square, mark in result { survey.has_at(mark.finding, square) }
+
+  // A highlighted square shows the earliest situation that separates, and any other square the
+  // earliest that has a choice. So it's only without arrows if nobody can ever move on from it.
+  claim every finding in survey.findings {
+    if result.get(finding.situation.square) is some(mark) and mark.could_show(finding, pairs) {
+      mark.could_show(mark.finding, pairs)
+        and mark.finding.situation.moves_left >= finding.situation.moves_left
+    }
+  }
+
+  // A highlight is dashed just when its square can be reached sooner.
+  claim every square, mark in result {
+    if mark.highlight != :plain {
+      (mark.highlight == :detour) == any sooner in survey.findings {
+        sooner.situation.square == square
+          and sooner.situation.moves_left > mark.finding.situation.moves_left
+      }
+    }
   }
 
   arrivals = survey.earliest(_ => true)

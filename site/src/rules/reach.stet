@@ -32,19 +32,33 @@ spec fn are_explored(design: Design, situations: [Situation], count: Int) -> Boo
 }
 
 // Those that take fewer moves to reach come first.
+pub spec fn are_in_order(situations: [Situation]) -> Bool {
+  every later in 0..situations.size {
+    every earlier in 0..later {
+      situations[earlier].moves_left >= situations[later].moves_left
+    }
+  }
+}
+
 pub fn reachable(design: Design) -> List<Situation> {
   claim are_the_reachable(design, result)
+  claim are_in_order(result)
 
   start = opening(design.maze, design.move_limit)
   var found: List<Situation> = [start], seen = Set.of([start]), explored = 0
   while explored < found.size {
     invariant found.first() == start and all_follow(design, found)
     invariant 0 <= explored and are_explored(design, found, explored)
+    invariant are_in_order(found)
+    invariant explored == found.size
+      or found[explored].moves_left <= found[found.size - 1].moves_left + 1
 
     next = successors(design, found[explored])
     for done, to in next {
       invariant found.first() == start and all_follow(design, found)
       invariant explored < found.size and are_explored(design, found, explored)
+      invariant are_in_order(found)
+      invariant found[explored].moves_left <= found[found.size - 1].moves_left + 1
       invariant every situation: Situation { seen.has(situation) == found.has(situation) }
       invariant every other: Situation {
         next.has(other) == leads_to(design, found[explored], other)

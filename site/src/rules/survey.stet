@@ -4,7 +4,7 @@ import ./design { Design }
 import ./grid { Direction, Square }
 import ./maze { Maze }
 import ./planner { Planner }
-import ./reach { are_the_reachable, reachable }
+import ./reach { are_in_order, are_the_reachable, reachable }
 import ./strategy { Pair, Prediction, Strategy, is_right }
 import ./symmetry { Symmetry }
 import ./trial { Situation }
@@ -40,12 +40,13 @@ pub fn Finding.separates_any(self, pairs: [Pair]) -> Bool {
 
 pub type Survey { pub readonly design: Design, pub readonly findings: List<Finding> }
   claim are_the_reachable(@design, @findings.map(finding => finding.situation))
+  claim are_in_order(@findings.map(finding => finding.situation))
   claim every finding in @findings { is_right(@design, finding.situation, finding.prediction) }
 
 // The squares that separate any of these pairs, each with the earliest situation in which it does.
 pub fn Survey.separating(self, pairs: [Pair]) -> Map<Square, Finding> {
   claim every finding in @findings {
-    if finding.separates_any(pairs) { result.has(finding.situation.square) }
+    if finding.separates_any(pairs) { has_one_as_early(result, finding) }
   }
 
   claim every square, finding in result { @is_evidence(finding, square, pairs) }
@@ -55,15 +56,43 @@ pub fn Survey.separating(self, pairs: [Pair]) -> Map<Square, Finding> {
 
 // The finding is one of this survey's, and shows that the square separates one of the pairs.
 pub spec fn Survey.is_evidence(self, finding: Finding, square: Square, pairs: [Pair]) -> Bool {
+  @has_at(finding, square) and finding.separates_any(pairs)
+}
+
+pub spec fn Survey.has_at(self, finding: Finding, square: Square) -> Bool {
   (any surveyed in @findings { identical(surveyed, finding) })
     and finding.situation.square == square
-    and finding.separates_any(pairs)
+}
+
+pub spec fn has_one_as_early(found: Map<Square, Finding>, finding: Finding) -> Bool {
+  found.get(finding.situation.square) is some(first)
+    and first.situation.moves_left >= finding.situation.moves_left
 }
 
 // Each square's first finding that passes the test.
 pub fn Survey.earliest(self, passes: fn(Finding) -> Bool) -> Map<Square, Finding> {
+  claim every finding in @findings {
+    if passes(finding) { has_one_as_early(result, finding) }
+  }
+
+  claim every square, finding in result { @has_at(finding, square) and passes(finding) }
+
   var found = Map<Square, Finding>()
-  for finding in @findings {
+  for at, finding in @findings {
+    invariant every square, first in found {
+      any earlier in 0..at {
+        identical(@findings[earlier], first) and first.situation.square == square and passes(first)
+      }
+    }
+
+    invariant every earlier in 0..at {
+      if passes(@findings[earlier]) { has_one_as_early(found, @findings[earlier]) }
+    }
+
+    prove every earlier in 0..at {
+      @findings[earlier].situation.moves_left >= finding.situation.moves_left
+    }
+
     if passes(finding) and not found.has(finding.situation.square) {
       found[finding.situation.square] = finding
     }
@@ -78,7 +107,7 @@ pub fn Survey.choices_at(self, square: Square) -> List<Finding> {
 
 // Makes a survey a little at a time, so that a page can stay responsive.
 pub type Surveyor { planner: Planner, situations: List<Situation>, latest_first: List<Finding> }
-  claim are_the_reachable(@planner.design, @situations)
+  claim are_the_reachable(@planner.design, @situations) and are_in_order(@situations)
   claim @latest_first.size <= @situations.size
   claim every at, finding in @latest_first {
     finding.situation == @situations[@situations.size - 1 - at]
