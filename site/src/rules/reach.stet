@@ -43,12 +43,14 @@ pub spec fn are_in_order(situations: [Situation]) -> Bool {
 pub fn reachable(design: Design) -> List<Situation> {
   claim are_the_reachable(design, result)
   claim are_in_order(result)
+  claim every situation in result { design.maze.tile(situation.square) != :wall }
 
   start = opening(design.maze, design.move_limit)
   var found: List<Situation> = [start], seen = Set.of([start]), explored = 0
   while explored < found.size {
     invariant found.first() == start and all_follow(design, found)
     invariant 0 <= explored and are_explored(design, found, explored)
+    invariant every situation in found { design.maze.tile(situation.square) != :wall }
     invariant are_in_order(found)
     invariant explored == found.size
       or found[explored].moves_left <= found[found.size - 1].moves_left + 1
@@ -57,6 +59,7 @@ pub fn reachable(design: Design) -> List<Situation> {
     for done, to in next {
       invariant found.first() == start and all_follow(design, found)
       invariant explored < found.size and are_explored(design, found, explored)
+      invariant every situation in found { design.maze.tile(situation.square) != :wall }
       invariant are_in_order(found)
       invariant found[explored].moves_left <= found[found.size - 1].moves_left + 1
       invariant every situation: Situation { seen.has(situation) == found.has(situation) }
@@ -85,7 +88,7 @@ fn successors(design: Design, from: Situation) -> List<Situation> {
     .map(way => land(design.maze, from, way).situation)
 }
 
-fn may_go(design: Design, from: Situation, way: Direction) -> Bool {
+pub fn may_go(design: Design, from: Situation, way: Direction) -> Bool {
   claim if result { from.moves_left > 0 }
 
   // Someone can go a way that they may choose, or slip sideways from one, and no other.

@@ -13,6 +13,17 @@ import ./trial { Situation }
 pub data Finding { situation: Situation, prediction: Prediction, points: List<Compass<F64?>> }
 
 pub fn Finding.turned(self, symmetry: Symmetry, maze: Maze) -> Finding {
+  require maze.has(@situation.square)
+  claim result.situation == symmetry.situation(maze, @situation)
+  claim result.prediction == symmetry.prediction(@prediction)
+
+  // Each move takes its worth with it.
+  claim result.points.size == @points.size and every at, points in @points {
+    every move: Direction {
+      identical(result.points[at].at(symmetry.direction(move)), points.at(move))
+    }
+  }
+
   Finding {
     situation: symmetry.situation(maze, @situation),
     prediction: symmetry.prediction(@prediction),
@@ -41,6 +52,7 @@ pub fn Finding.separates_any(self, pairs: [Pair]) -> Bool {
 pub type Survey { pub readonly design: Design, pub readonly findings: List<Finding> }
   claim are_the_reachable(@design, @findings.map(finding => finding.situation))
   claim are_in_order(@findings.map(finding => finding.situation))
+  claim every finding in @findings { @design.maze.tile(finding.situation.square) != :wall }
   claim every finding in @findings { is_right(@design, finding.situation, finding.prediction) }
 
 // The squares that separate any of these pairs, each with the earliest situation in which it does.
@@ -108,6 +120,7 @@ pub fn Survey.choices_at(self, square: Square) -> List<Finding> {
 // Makes a survey a little at a time, so that a page can stay responsive.
 pub type Surveyor { planner: Planner, situations: List<Situation>, latest_first: List<Finding> }
   claim are_the_reachable(@planner.design, @situations) and are_in_order(@situations)
+  claim every situation in @situations { @planner.design.maze.tile(situation.square) != :wall }
   claim @latest_first.size <= @situations.size
   claim every at, finding in @latest_first {
     finding.situation == @situations[@situations.size - 1 - at]

@@ -3,10 +3,11 @@ import ./choice { Compass }
 import ./design { Design, Weight, face_value }
 import ./grid { Direction, Side, Square }
 import ./maze { Letter, Maze, Points }
+import ./reach { are_the_reachable, leads_to, may_go }
 import ./strategy {
   Pair, Prediction, Strategy, best_worth, is_best, is_right, move_worth, share, worth_to,
 }
-import ./trial { Situation, can_move, chance, land, open_neighbor, opening }
+import ./trial { MoveLimit, Situation, can_move, chance, land, open_neighbor, opening }
 
 part proofs/symmetry
 
@@ -97,6 +98,37 @@ pub fn Symmetry.compass<T: Copy>(self, compass: Compass<T>) -> Compass<T> {
   Compass.of(move => copy compass.at(@inverse().direction(move)))
 }
 
+// Each version is what its name says, for a maze of any size.
+pub proof fn names_are_true(maze: Maze, square: Square) {
+  require maze.has(square)
+
+  spec spot = Spot { x: square.x, y: square.y, width: maze.width, height: maze.height }
+  claim every symmetry: Symmetry {
+    named = match symmetry {
+      :original => spot
+      :rotated_90 => spot.rotated()
+      :rotated_180 => spot.rotated().rotated()
+      :rotated_270 => spot.rotated().rotated().rotated()
+      :mirrored => spot.mirrored()
+      :mirrored_rotated_90 => spot.mirrored().rotated()
+      :mirrored_rotated_180 => spot.mirrored().rotated().rotated()
+      :mirrored_rotated_270 => spot.mirrored().rotated().rotated().rotated()
+    }
+
+    placed = symmetry.square(maze, square)
+    placed.x == named.x and placed.y == named.y
+  }
+}
+
+spec data Spot { x: Int, y: Int, width: Int, height: Int }
+
+// A quarter turn clockwise makes the top row the right-hand column.
+spec fn Spot.rotated(self) -> Spot {
+  Spot { x: @height - 1 - @y, y: @x, width: @height, height: @width }
+}
+
+spec fn Spot.mirrored(self) -> Spot { Spot { ..self, x: @width - 1 - @x } }
+
 // No reward is added, lost or changed.
 pub proof fn rewards_are_kept(
   symmetry: Symmetry,
@@ -150,5 +182,44 @@ pub proof fn predictions_turn(
       from,
       symmetry.inverse().direction(move),
     )
+  }
+}
+
+// Turning the reachable situations gives just those that can be reached in the turned maze.
+pub proof fn situations_turn(
+  symmetry: Symmetry,
+  design: Design,
+  turned: Maze,
+  here: [Situation],
+  there: [Situation],
+) {
+  require symmetry.carries(design.maze, turned), are_the_reachable(design, here)
+  require there.size == here.size and every at, situation in here {
+    design.maze.has(situation.square) and there[at] == symmetry.situation(design.maze, situation)
+  }
+
+  spec version = Design { ..design, maze: turned }
+  claim are_the_reachable(version, there)
+
+  openings_turn(symmetry, design.maze, turned, design.move_limit)
+  prove every later in 1..here.size {
+    every earlier in 0..later {
+      if leads_to(design, here[earlier], here[later]) {
+        leads_to(version, there[earlier], there[later])
+      }
+    }
+  } by {
+    successors_turn(symmetry, design, version, here[earlier])
+  }
+
+  prove every at in 0..here.size {
+    every to: Situation {
+      if leads_to(version, there[at], to) { there.has(to) }
+    }
+  } by {
+    successors_turn(symmetry, design, version, here[at])
+    spec back = symmetry.inverse().situation(turned, to)
+    prove here.has(back)
+    prove symmetry.situation(design.maze, back) == to
   }
 }

@@ -1,5 +1,5 @@
-// The lemmas behind `predictions_turn`. They go from squares to single moves, and then by induction
-// on the moves that are left.
+// The lemmas behind `predictions_turn` and `situations_turn`. They go from squares to single moves,
+// and then by induction on the moves that are left.
 part of symmetry
 
 spec fn is_version(symmetry: Symmetry, design: Design, version: Design) -> Bool {
@@ -163,4 +163,90 @@ proof fn best_moves_turn(
   worths_turn(symmetry, design, version, strategy, from, :right)
   worths_turn(symmetry, design, version, strategy, from, :down)
   worths_turn(symmetry, design, version, strategy, from, :left)
+}
+
+proof fn letters_turn(symmetry: Symmetry, maze: Maze, turned: Maze, letter: Letter) {
+  require symmetry.carries(maze, turned)
+  claim turned.has_reward(letter) == maze.has_reward(letter)
+
+  prove every y, row in maze.rows {
+    every x, tile in row {
+      if tile.letter() == letter { turned.has_reward(letter) }
+    }
+  } by {
+    prove turned.tile(symmetry.square(maze, Square { x, y })) == tile
+  }
+
+  prove every y, row in turned.rows {
+    every x, tile in row {
+      if tile.letter() == letter { maze.has_reward(letter) }
+    }
+  } by {
+    prove maze.tile(symmetry.inverse().square(turned, Square { x, y })) == tile
+  }
+}
+
+proof fn openings_turn(symmetry: Symmetry, maze: Maze, turned: Maze, limit: MoveLimit) {
+  require symmetry.carries(maze, turned)
+  claim opening(turned, limit) == symmetry.situation(maze, opening(maze, limit))
+
+  prove every letter: Letter { turned.has_reward(letter) == maze.has_reward(letter) } by {
+    letters_turn(symmetry, maze, turned, letter)
+  }
+}
+
+proof fn ways_turn(
+  symmetry: Symmetry,
+  design: Design,
+  version: Design,
+  from: Situation,
+  way: Direction,
+) {
+  require is_version(symmetry, design, version), design.maze.has(from.square)
+
+  spec there = symmetry.situation(design.maze, from)
+  claim may_go(version, there, symmetry.direction(way)) == may_go(design, from, way)
+
+  prove every move: Direction {
+    can_move(version.maze, there, symmetry.direction(move)) == can_move(design.maze, from, move)
+  } by {
+    neighbors_turn(symmetry, design.maze, version.maze, from.square, move)
+  }
+
+  prove every move: Direction {
+    can_move(version.maze, there, move)
+      == can_move(design.maze, from, symmetry.inverse().direction(move))
+  }
+}
+
+proof fn successors_turn(symmetry: Symmetry, design: Design, version: Design, from: Situation) {
+  require is_version(symmetry, design, version), design.maze.has(from.square)
+
+  spec there = symmetry.situation(design.maze, from)
+  claim every to: Situation {
+    if leads_to(design, from, to) {
+      design.maze.has(to.square) and leads_to(version, there, symmetry.situation(design.maze, to))
+    }
+  }
+
+  claim every turned: Situation {
+    if leads_to(version, there, turned) {
+      version.maze.has(turned.square)
+        and leads_to(design, from, symmetry.inverse().situation(version.maze, turned))
+    }
+  }
+
+  if from.moves_left > 0 {
+    prove every way: Direction {
+      may_go(version, there, symmetry.direction(way)) == may_go(design, from, way)
+        and design.maze.has(land(design.maze, from, way).situation.square)
+        and land(version.maze, there, symmetry.direction(way)).situation
+          == symmetry.situation(design.maze, land(design.maze, from, way).situation)
+    } by {
+      ways_turn(symmetry, design, version, from, way)
+      landings_turn(symmetry, design.maze, version.maze, from, way)
+    }
+
+    prove every way: Direction { symmetry.direction(symmetry.inverse().direction(way)) == way }
+  }
 }
