@@ -1,14 +1,18 @@
-// The JSON and CSV files. Each version's predictions are the original's, turned, which
-// symmetry.stet proves to be right.
+// The JSON and CSV files. Each version's predictions are the original's, turned, and are proved to
+// be what solving that version's own maze would give.
 import csv
 import json { Json }
 import ./choice { listed }
 import ./design { Design }
 import ./grid { Direction, Square }
-import ./maze { Maze }
-import ./strategy { Pair, Strategy }
-import ./survey { Finding, Survey }
+import ./maze { Letter, Maze }
+import ./reach { is_reachable }
+import ./strategy { Pair, Strategy, is_best, is_right, separates_rightly, tells_apart }
+import ./survey { Finding, Survey, findings_turn }
 import ./symmetry { Symmetry }
+import ./trial { Situation, can_move }
+
+part proofs/exporting
 
 pub data Selection { versions: List<Symmetry>, only_separating: Bool = false }
 
@@ -39,6 +43,10 @@ data Entry {
 }
 
 pub fn to_json(survey: Survey, selection: Selection) -> Text {
+  claim any bundle: Bundle {
+    bundle.is_true(survey.design, selection) and result == json.encode(bundle)
+  }
+
   versions = selection.versions.map(symmetry => version(survey, selection, symmetry))
   json.encode(Bundle { design: survey.design, versions })
 }
@@ -48,19 +56,35 @@ data Reopened is Json { design: Design }
 pub fn design_in(exported: Str) -> Design? { json.try_decode<Reopened>(exported)?.design }
 
 fn version(survey: Survey, selection: Selection, symmetry: Symmetry) -> Version {
-  original = survey.design.maze
-  maze = symmetry.maze(original)
-  squares = survey.separating(Pair.all).map((square, _) => symmetry.square(original, square).name())
+  claim result.is_true(survey.design, selection, symmetry)
+
+  maze = symmetry.maze(survey.design.maze)
   Version {
     name: symmetry.name,
     maze,
     start: maze.start.name(),
-    rewards: maze.squares()
-      .filter_map(square => reward_at(maze, square))
-      .sorted_by(reward => reward.letter),
-    separating_squares: squares.sorted(),
-    predictions: turned_findings(survey, selection, symmetry).map(finding => entry(maze, finding)),
+    rewards: rewards_in(maze),
+    separating_squares: separating_names(survey, symmetry, maze),
+    predictions: turned_findings(survey, selection, symmetry, maze)
+      .map(finding => entry(maze, finding)),
   }
+}
+
+fn separating_names(survey: Survey, symmetry: Symmetry, maze: Maze) -> List<Text> {
+  proved require symmetry.carries(survey.design.maze, maze)
+  claim are_the_separating(Design { ..survey.design, maze }, result)
+
+  proof findings_turn(survey, symmetry, maze)
+  proof choices_turn(survey, symmetry, maze, Selection { versions: [], only_separating: true })
+  survey.separating(Pair.all)
+    .map((square, _) => symmetry.square(survey.design.maze, square).name())
+    .sorted()
+}
+
+fn rewards_in(maze: Maze) -> List<Reward> {
+  claim are_the_rewards(maze, result)
+
+  maze.squares().filter_map(square => reward_at(maze, square)).sorted_by(reward => reward.letter)
 }
 
 fn reward_at(maze: Maze, square: Square) -> Reward? {
@@ -68,13 +92,41 @@ fn reward_at(maze: Maze, square: Square) -> Reward? {
   Reward { letter: letter.label, square: square.name(), points }
 }
 
-fn turned_findings(survey: Survey, selection: Selection, symmetry: Symmetry) -> List<Finding> {
+fn turned_findings(
+  survey: Survey,
+  selection: Selection,
+  symmetry: Symmetry,
+  maze: Maze,
+) -> List<Finding> {
+  proved require symmetry.carries(survey.design.maze, maze)
+  spec design = Design { ..survey.design, maze }
+  claim every finding in result {
+    selection.asks_for(design, finding.situation)
+      and is_right(design, finding.situation, finding.prediction)
+  }
+
+  claim every situation: Situation {
+    if selection.asks_for(design, situation) {
+      any finding in result { finding.situation == situation }
+    }
+  }
+
+  proof findings_turn(survey, symmetry, maze)
+  proof choices_turn(survey, symmetry, maze, selection)
   survey.findings
     .filter(finding => selection.includes(finding))
     .map(finding => finding.turned(symmetry, survey.design.maze))
 }
 
 fn entry(maze: Maze, finding: Finding) -> Entry {
+  claim every design: Design {
+    if identical(design.maze, maze) and is_right(design, finding.situation, finding.prediction) {
+      result.describes(design, finding.situation)
+    }
+  } by {
+    separates_rightly(design, finding.situation, finding.prediction)
+  }
+
   Entry {
     square: finding.situation.square.name(),
     moves_left: finding.situation.moves_left,
@@ -91,10 +143,9 @@ pub fn to_csv(survey: Survey, selection: Selection) -> Text {
   var sheet = csv.Writer.for_programs(',')
   sheet.write_row(csv_header())
   for symmetry in selection.versions {
-    for finding in turned_findings(survey, selection, symmetry) {
-      sheet.write_row(
-        csv_cells(symmetry, entry(survey.design.maze, finding)) + worth_cells(finding)
-      )
+    maze = symmetry.maze(survey.design.maze)
+    for finding in turned_findings(survey, selection, symmetry, maze) {
+      sheet.write_row(csv_cells(symmetry, entry(maze, finding)) + worth_cells(finding))
     }
   }
 
@@ -127,4 +178,87 @@ fn spelled(moves: [Direction]) -> Text { moves.map(move => move.name).join(" ") 
 
 fn worth_cells(finding: Finding) -> List<Text> {
   finding.points.flat_map(worths => Direction.all.map(move => worths.at(move)?.to_fixed(6) else ""))
+}
+
+// The rest says what it means for a file to be true. None of it is run.
+
+spec fn Bundle.is_true(self, design: Design, selection: Selection) -> Bool {
+  @design == design
+    and @versions.size == selection.versions.size
+    and every at, symmetry in selection.versions {
+      @versions[at].is_true(design, selection, symmetry)
+    }
+}
+
+// All that a version says is true of its own maze, as if that had been solved afresh.
+spec fn Version.is_true(self, original: Design, selection: Selection, symmetry: Symmetry) -> Bool {
+  opaque
+
+  design = Design { ..original, maze: @maze }
+  @name == symmetry.name
+    and symmetry.carries(original.maze, @maze)
+    and @start == @maze.start.name()
+    and are_the_rewards(@maze, @rewards)
+    and are_the_separating(design, @separating_squares)
+    and are_the_entries(design, selection, @predictions)
+}
+
+spec fn are_the_rewards(maze: Maze, rewards: [Reward]) -> Bool {
+  every reward: Reward {
+    rewards.has(reward) == any square: Square {
+      maze.tile(square) is :reward(letter, points)
+        and reward.letter == letter.label
+        and reward.square == square.name()
+        and reward.points == points
+    }
+  }
+}
+
+spec fn are_the_separating(design: Design, names: [Text]) -> Bool {
+  (every name in names {
+    any situation: Situation {
+      is_telling(design, situation) and situation.square.name() == name
+    }
+  })
+    and every situation: Situation {
+      if is_telling(design, situation) { names.has(situation.square.name()) }
+    }
+}
+
+spec fn are_the_entries(design: Design, selection: Selection, entries: [Entry]) -> Bool {
+  (every row in entries {
+    any situation: Situation {
+      selection.asks_for(design, situation) and row.describes(design, situation)
+    }
+  })
+    and every situation: Situation {
+      if selection.asks_for(design, situation) {
+        any row in entries { row.describes(design, situation) }
+      }
+    }
+}
+
+spec fn Entry.describes(self, design: Design, situation: Situation) -> Bool {
+  @square == situation.square.name()
+    and @moves_left == situation.moves_left
+    and (every letter: Letter {
+      @collected.has(letter.label)
+        == (design.maze.has_reward(letter) and not situation.still_has(letter))
+    })
+    and (every move: Direction {
+      @planner.has(move) == is_best(design, :planner, situation, move)
+        and @short_sighted.has(move) == is_best(design, :short_sighted, situation, move)
+        and @loss_averse.has(move) == is_best(design, :loss_averse, situation, move)
+    })
+    and every pair: Pair { @separates.has(pair) == tells_apart(design, situation, pair) }
+}
+
+// The situations that a version's predictions have to cover.
+spec fn Selection.asks_for(self, design: Design, situation: Situation) -> Bool {
+  if @only_separating { return is_telling(design, situation) }
+  is_reachable(design, situation) and any move: Direction { can_move(design.maze, situation, move) }
+}
+
+spec fn is_telling(design: Design, situation: Situation) -> Bool {
+  is_reachable(design, situation) and any pair: Pair { tells_apart(design, situation, pair) }
 }

@@ -75,9 +75,20 @@ pub fn Maze.tile(self, square: Square) -> Tile {
 
 // In reading order.
 pub fn Maze.squares(self) -> List<Square> {
+  claim every square: Square { result.has(square) == @has(square) }
+
   var squares = List<Square>()
   for y in 0..@height {
-    for x in 0..@width { squares.push(Square { x, y }) }
+    invariant every square: Square { squares.has(square) == (square.x < @width and square.y < y) }
+
+    for x in 0..@width {
+      invariant every square: Square {
+        squares.has(square)
+          == ((square.x < @width and square.y < y) or (square.x < x and square.y == y))
+      }
+
+      squares.push(Square { x, y })
+    }
   }
 
   squares

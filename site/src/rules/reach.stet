@@ -12,9 +12,39 @@ pub spec fn leads_to(design: Design, from: Situation, to: Situation) -> Bool {
 // The list begins with the opening, each other situation follows from an earlier one, and none that
 // follows is left out.
 pub spec fn are_the_reachable(design: Design, situations: [Situation]) -> Bool {
+  opaque
+
   situations.first() == opening(design.maze, design.move_limit)
     and all_follow(design, situations)
     and are_explored(design, situations, situations.size)
+}
+
+pub spec fn is_reachable(design: Design, situation: Situation) -> Bool {
+  any situations: List<Situation> {
+    are_the_reachable(design, situations) and situations.has(situation)
+  }
+}
+
+// It makes no difference which such list is asked.
+pub proof fn lists_all_reachable(design: Design, situations: List<Situation>) {
+  require are_the_reachable(design, situations)
+  claim every situation: Situation { is_reachable(design, situation) == situations.has(situation) }
+
+  prove every others: List<Situation> {
+    if are_the_reachable(design, others) {
+      every other in others { situations.has(other) }
+    }
+  } by {
+    has_first_of(design, situations, others, others.size)
+  }
+}
+
+proof fn has_first_of(design: Design, situations: [Situation], others: [Situation], count: Int) {
+  require are_the_reachable(design, situations), are_the_reachable(design, others)
+  require 0 <= count <= others.size
+  claim every at in 0..count { situations.has(others[at]) }
+
+  if count > 0 { has_first_of(design, situations, others, count - 1) }
 }
 
 spec fn all_follow(design: Design, situations: [Situation]) -> Bool {

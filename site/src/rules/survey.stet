@@ -4,9 +4,9 @@ import ./design { Design }
 import ./grid { Direction, Square }
 import ./maze { Maze }
 import ./planner { Planner }
-import ./reach { are_in_order, are_the_reachable, reachable }
+import ./reach { are_in_order, are_the_reachable, is_reachable, lists_all_reachable, reachable }
 import ./strategy { Pair, Prediction, Strategy, is_right }
-import ./symmetry { Symmetry }
+import ./symmetry { Symmetry, predictions_turn, situations_turn }
 import ./trial { Situation }
 
 // `points` has what each strategy thinks that each move is worth, in the order of `Strategy.all`.
@@ -115,6 +115,39 @@ pub fn Survey.earliest(self, passes: fn(Finding) -> Bool) -> Map<Square, Finding
 
 pub fn Survey.choices_at(self, square: Square) -> List<Finding> {
   @findings.filter(finding => finding.situation.square == square and finding.is_choice())
+}
+
+// Turning a survey's findings gives the right prediction for each situation that can be reached in
+// the turned maze, and for no other.
+pub proof fn findings_turn(survey: Survey, symmetry: Symmetry, turned: Maze) {
+  require symmetry.carries(survey.design.maze, turned)
+
+  spec version = Design { ..survey.design, maze: turned }
+  claim every finding in survey.findings {
+    there = symmetry.situation(survey.design.maze, finding.situation)
+    is_reachable(version, there)
+      and is_right(version, there, symmetry.prediction(finding.prediction))
+  }
+
+  claim every there: Situation {
+    if is_reachable(version, there) {
+      any finding in survey.findings {
+        symmetry.situation(survey.design.maze, finding.situation) == there
+      }
+    }
+  }
+
+  spec before = survey.findings.map(finding => finding.situation)
+  spec after =
+    survey.findings.map(finding => symmetry.situation(survey.design.maze, finding.situation))
+  situations_turn(symmetry, survey.design, turned, before, after)
+  lists_all_reachable(version, after)
+  prove every at, finding in survey.findings {
+    is_reachable(version, after[at])
+      and is_right(version, after[at], symmetry.prediction(finding.prediction))
+  } by {
+    predictions_turn(symmetry, survey.design, turned, finding.situation, finding.prediction)
+  }
 }
 
 // Makes a survey a little at a time, so that a page can stay responsive.

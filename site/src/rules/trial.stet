@@ -42,6 +42,10 @@ pub fn opening(maze: Maze, limit: MoveLimit) -> Situation {
 pub fn Situation.still_has(self, letter: Letter) -> Bool { @remaining & bit(letter) != 0 }
 
 pub fn Situation.collected(self, maze: Maze) -> List<Letter> {
+  claim every letter: Letter {
+    result.has(letter) == (maze.has_reward(letter) and not @still_has(letter))
+  }
+
   Letter.all.filter(letter => not @still_has(letter) and maze.has_reward(letter))
 }
 
