@@ -140,16 +140,45 @@ fn entry(maze: Maze, finding: Finding) -> Entry {
 
 // A row for each version and situation, which also has what every move is worth.
 pub fn to_csv(survey: Survey, selection: Selection) -> Text {
-  var sheet = csv.Writer.for_programs(',')
-  sheet.write_row(csv_header())
-  for symmetry in selection.versions {
-    maze = symmetry.maze(survey.design.maze)
-    for finding in turned_findings(survey, selection, symmetry, maze) {
-      sheet.write_row(csv_cells(symmetry, entry(maze, finding)) + worth_cells(finding))
+  claim any blocks: List<Text> {
+    are_true_blocks(survey.design, selection, blocks)
+      and result == csv_line(csv_header()) + blocks.join("")
+  }
+
+  blocks = selection.versions.map(symmetry => csv_block(survey, selection, symmetry))
+  csv_line(csv_header()) + blocks.join("")
+}
+
+// One version's rows.
+fn csv_block(survey: Survey, selection: Selection, symmetry: Symmetry) -> Text {
+  claim is_true_block(survey.design, selection, symmetry, result)
+
+  maze = symmetry.maze(survey.design.maze)
+  lines = turned_findings(survey, selection, symmetry, maze)
+    .map(finding => csv_row(symmetry, maze, finding))
+  prove are_the_lines(Design { ..survey.design, maze }, selection, symmetry, lines)
+  lines.join("")
+}
+
+fn csv_row(symmetry: Symmetry, maze: Maze, finding: Finding) -> Text {
+  claim every design: Design {
+    if identical(design.maze, maze) and is_right(design, finding.situation, finding.prediction) {
+      line_describes(result, symmetry, design, finding.situation)
     }
   }
 
-  sheet.take_text()
+  row = entry(maze, finding)
+  cells = csv_cells(symmetry, row) + worth_cells(finding)
+  prove row.is_spelled_by(cells)
+  csv_line(cells)
+}
+
+fn csv_line(cells: [Text]) -> Text {
+  claim result == as_line(cells)
+
+  var line = ""
+  csv.add_exact_row(edit line, cells, ',')
+  line
 }
 
 fn csv_header() -> List<Text> {
@@ -162,19 +191,38 @@ fn csv_header() -> List<Text> {
 }
 
 fn csv_cells(symmetry: Symmetry, row: Entry) -> List<Text> {
+  proved require every label in row.collected { not label.bytes.has(' ') }
+  claim row.is_spelled_by(result) and result[0] == symmetry.name
+
   [
     symmetry.name,
     row.square,
     "{row.moves_left}",
-    row.collected.join(" "),
+    spaced(row.collected),
     spelled(row.planner),
     spelled(row.short_sighted),
     spelled(row.loss_averse),
-    row.separates.map(pair => pair.name).join(" "),
+    spaced(row.separates.map(pair => "{pair.name}")),
   ]
 }
 
-fn spelled(moves: [Direction]) -> Text { moves.map(move => move.name).join(" ") }
+fn spelled(moves: [Direction]) -> Text {
+  // However many moves tie, each is there.
+  claim every move: Direction { has_word(result, move.name) == moves.has(move) }
+
+  spaced(moves.map(move => "{move.name}"))
+}
+
+fn spaced(words: [Text]) -> Text {
+  claim if every word in words { not word.bytes.has(' ') } {
+    every word: Text {
+      if word != "" { has_word(result, word) == words.has(word) }
+    }
+  }
+
+  proof words_read_back(words)
+  words.join(" ")
+}
 
 fn worth_cells(finding: Finding) -> List<Text> {
   finding.points.flat_map(worths => Direction.all.map(move => worths.at(move)?.to_fixed(6) else ""))
@@ -252,6 +300,81 @@ spec fn Entry.describes(self, design: Design, situation: Situation) -> Bool {
     })
     and every pair: Pair { @separates.has(pair) == tells_apart(design, situation, pair) }
 }
+
+spec fn are_true_blocks(design: Design, selection: Selection, blocks: [Text]) -> Bool {
+  blocks.size == selection.versions.size and every at, symmetry in selection.versions {
+    is_true_block(design, selection, symmetry, blocks[at])
+  }
+}
+
+spec fn is_true_block(
+  original: Design,
+  selection: Selection,
+  symmetry: Symmetry,
+  block: [u8],
+) -> Bool {
+  opaque
+
+  any maze: Maze {
+    symmetry.carries(original.maze, maze) and any lines: List<Text> {
+      are_the_lines(Design { ..original, maze }, selection, symmetry, lines)
+        and block == lines.join("")
+    }
+  }
+}
+
+spec fn are_the_lines(
+  design: Design,
+  selection: Selection,
+  symmetry: Symmetry,
+  lines: [Text],
+) -> Bool {
+  (every line in lines {
+    any situation: Situation {
+      selection.asks_for(design, situation) and line_describes(line, symmetry, design, situation)
+    }
+  })
+    and every situation: Situation {
+      if selection.asks_for(design, situation) {
+        any line in lines { line_describes(line, symmetry, design, situation) }
+      }
+    }
+}
+
+spec fn line_describes(
+  line: [u8],
+  symmetry: Symmetry,
+  design: Design,
+  situation: Situation,
+) -> Bool {
+  opaque
+
+  any cells: List<Text> {
+    line == as_line(cells) and any row: Entry {
+      row.describes(design, situation) and row.is_spelled_by(cells) and cells[0] == symmetry.name
+    }
+  }
+}
+
+spec fn as_line(cells: [Text]) -> [u8] { csv.format_row(cells, cells.size, ',') + "\r\n" }
+
+// This says nothing of the later cells, which have the rounded worths.
+spec fn Entry.is_spelled_by(self, cells: [Text]) -> Bool {
+  cells.size >= 8
+    and cells[1] == @square
+    and cells[2] == signed_decimal(@moves_left)
+    and (every letter: Letter {
+      has_word(cells[3], letter.label) == @collected.has(letter.label)
+    })
+    and (every move: Direction {
+      has_word(cells[4], move.name) == @planner.has(move)
+        and has_word(cells[5], move.name) == @short_sighted.has(move)
+        and has_word(cells[6], move.name) == @loss_averse.has(move)
+    })
+    and every pair: Pair { has_word(cells[7], pair.name) == @separates.has(pair) }
+}
+
+spec fn has_word(cell: [u8], word: [u8]) -> Bool { cell.parts(' ').has(word) }
 
 // The situations that a version's predictions have to cover.
 spec fn Selection.asks_for(self, design: Design, situation: Situation) -> Bool {

@@ -25,3 +25,16 @@ proof fn choices_turn(survey: Survey, symmetry: Symmetry, maze: Maze, selection:
     )
   }
 }
+
+proof fn words_read_back(words: [Text]) {
+  claim if every word in words { not word.bytes.has(' ') } {
+    every word: Text {
+      if word != "" { has_word(words.join(" "), word) == words.has(word) }
+    }
+  }
+
+  if words.last() is some(last) {
+    words_read_back(words[..words.size - 1])
+    parts_join(words[..words.size - 1].join(" "), ' ', last)
+  }
+}
