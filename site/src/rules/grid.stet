@@ -37,6 +37,14 @@ pub fn Square.name(self) -> Text { "{column_name(@x)}{@y + 1}" }
 
 pub fn column_name(x: Coordinate) -> Str { "abcdefghi"[x..x + 1] }
 
+// A name in a file can mean only one square.
+pub proof fn names_differ(one: Square, other: Square) {
+  claim (one.name() == other.name()) == (one == other)
+
+  prove one.name()[0] == 'a' + one.x by { cases one.x }
+  prove other.name()[0] == 'a' + other.x by { cases other.x }
+}
+
 expect Square { x: 2, y: 0 }.name() == "c1"
 expect Square { x: 2, y: 0 }.toward(:down) == Square { x: 2, y: 1 }
 expect Square { x: 2, y: 0 }.toward(:up) is none

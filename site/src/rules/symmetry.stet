@@ -2,7 +2,7 @@
 import ./choice { Compass }
 import ./design { Design, Weight, face_value }
 import ./grid { Direction, Side, Square }
-import ./maze { Letter, Maze, Points }
+import ./maze { Letter, Maze, Points, Tile }
 import ./reach { are_the_reachable, leads_to, may_go }
 import ./strategy {
   Pair, Prediction, Strategy, best_worth, is_best, is_right, move_worth, share, worth_to,
@@ -57,6 +57,7 @@ fn Symmetry.place(self, width: Side, height: Side, square: Square) -> Square {
 
 pub fn Symmetry.maze(self, maze: Maze) -> Maze {
   claim @carries(maze, result)
+  claim never panics
 
   (width, height) = if @swaps { (maze.height, maze.width) } else { (maze.width, maze.height) }
   back = @inverse()
@@ -64,6 +65,7 @@ pub fn Symmetry.maze(self, maze: Maze) -> Maze {
     height,
     y => List.filled_by(width, x => maze.tile(back.place(width, height, Square { x, y }))),
   )
+  proof letters_stay_distinct(self, maze, rows, width, height)
   Maze.from_rows(rows, @square(maze, maze.start)) else panic("a turned maze is still a maze")
 }
 

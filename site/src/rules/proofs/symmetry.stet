@@ -250,3 +250,37 @@ proof fn successors_turn(symmetry: Symmetry, design: Design, version: Design, fr
     prove every way: Direction { symmetry.direction(symmetry.inverse().direction(way)) == way }
   }
 }
+
+// So `Maze.from_rows` never refuses a turned maze.
+proof fn letters_stay_distinct(
+  symmetry: Symmetry,
+  maze: Maze,
+  rows: [List<Tile>],
+  width: Side,
+  height: Side,
+) {
+  require (width, height)
+    == if symmetry.swaps { (maze.height, maze.width) } else { (maze.width, maze.height) }
+  require rows.size == height and every y, row in rows {
+    row.size == width and every x, tile in row {
+      tile == maze.tile(symmetry.inverse().place(width, height, Square { x, y }))
+    }
+  }
+
+  claim every y, row in rows {
+    every x, tile in row {
+      every other_y, other_row in rows {
+        every other_x, other in other_row {
+          if tile.letter() is not none and tile.letter() == other.letter() {
+            x == other_x and y == other_y
+          }
+        }
+      }
+    }
+  } by {
+    spec one = symmetry.inverse().place(width, height, Square { x, y })
+    spec two = symmetry.inverse().place(width, height, Square { x: other_x, y: other_y })
+    prove maze.rows[one.y][one.x] == tile and maze.rows[two.y][two.x] == other
+    prove one == two
+  }
+}
