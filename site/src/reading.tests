@@ -4,14 +4,14 @@ import ./rules/grid { Direction }
 import ./rules/strategy { Strategy }
 
 // The board's squares that have such an element, in reading order.
-pub fn squares_with(tab: BrowserTab, selector: Str) -> Text {
+pub fn squares_with(tab: BrowserTab, selector: Str, board: Str = "#maze") -> Text {
   var names = List<Text>()
-  total = tab.count(css("#maze {selector}"))
+  total = tab.count(css("{board} {selector}"))
   for row in 1..=9 {
     for column in "abcdefghi".chars {
       if names.size == total { break }
       name = "{column}{row}"
-      if tab.count(css("#maze [data-square={name}] {selector}")) > 0 { names.push(name) }
+      if tab.count(css("{board} [data-square={name}] {selector}")) > 0 { names.push(name) }
     }
   }
 
@@ -19,12 +19,12 @@ pub fn squares_with(tab: BrowserTab, selector: Str) -> Text {
 }
 
 // The arrows of the full planner, the short-sighted strategy and the loss-averse one.
-pub fn arrows_on(tab: BrowserTab, name: Str) -> List<Text> {
+pub fn arrows_on(tab: BrowserTab, name: Str, board: Str = "#maze") -> List<Text> {
   Strategy.all.map(
     strategy => Direction.all
       .filter(
         move => tab.count(
-          css("#maze [data-square={name}] [data-move={move.name}] .{strategy.name}")
+          css("{board} [data-square={name}] [data-move={move.name}] .{strategy.name}")
         ) > 0
       )
       .map(move => move.arrow)
