@@ -1,5 +1,10 @@
 import test_tabs { css, open_tab, wait }
 import ./reading { load_example, squares_with }
+import ./rules/design { Design }
+import ./rules/examples { Example }
+import ./rules/exporting { Selection }
+import ./rules/picture
+import ./rules/survey { Survey }
 
 with test_tabs
 
@@ -29,6 +34,36 @@ test "the files have just what was chosen" {
   expect lines.size == 15 and lines[1].starts_with("rotated_90,c4,5,,down,left,up,")
   expect files.size == 8 and files[1].name == "maze-rotated_90.svg"
   expect files[1].body.contains(`viewBox="0 0 400 560"`)
+}
+
+// The rules are tested as native code, so this also checks the JavaScript that the page runs.
+test "each download is just what the rules write for the latest design" {
+  only_separating = each(false, true)
+  tab = open_tab("/")
+  load_example(tab, "Thin ice")
+  tab.type("Move limit", "20")
+  load_example(tab, "The toll gate")
+  tab.click("Export")
+  tab.click("Undo")
+  for label in tab.texts(css(".version label"))[..5] { tab.click(label) }
+  if only_separating { tab.click("Only situations that separate") }
+  for label in ["Mazes (JSON)", "Predictions (CSV)", "Pictures (SVG)"] { tab.click(label) }
+  wait(2s)
+
+  survey = Survey(Design { ..Example.thin_ice.design(), move_limit: 20 })
+  selection = Selection {
+    versions: [:mirrored_rotated_90, :mirrored_rotated_180, :mirrored_rotated_270],
+    only_separating,
+  }
+
+  files = Map.of(tab.downloads(), file => (file.name, file.body.utf8_lossy()))
+  expect tab.downloads().size == 5
+  expect files.get("mazes.json") == exporting.to_json(survey, selection)
+  expect files.get("predictions.csv") == exporting.to_csv(survey, selection)
+  for symmetry in selection.versions {
+    expect files.get("maze-{symmetry.name}.svg")
+      == picture.to_svg(symmetry.maze(survey.design.maze))
+  }
 }
 
 test "there's nothing to download if no version is ticked" {

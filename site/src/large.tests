@@ -20,3 +20,13 @@ test "a large maze shows no old predictions while it's being worked out" {
   expect tab.is_visible("Working out the predictions…")
   expect becomes_true(10s, () => tab.count(css("#maze .arrow")) > 0)
 }
+
+test "an earlier design can't be exported or walked in the meantime" {
+  set_time_limit(120s)
+  (screen, control) = each(("Export", "Mazes (JSON)"), ("Walk", "Go left"))
+  tab = open_tab("/")
+  tab.click(screen)
+  expect tab.is_visible(control)
+  tab.store(:local, "design", largest)
+  expect tab.is_visible("Working out the predictions…") and not tab.is_visible(control)
+}
