@@ -55,10 +55,35 @@ pub fn marks(survey: Survey, pairs: [Pair]) -> Map<Square, Mark> {
   choices = survey.earliest(finding => finding.is_choice())
   var marks = Map<Square, Mark>()
   for square, arrival in arrivals {
+    invariant every other: Square {
+      if arrivals.get(other) is some(first) and not _rest.has(other) {
+        identical(
+          marks.get(other),
+          some(Mark { finding: choices.get(other) else first, highlight: :plain }),
+        )
+      } else {
+        not marks.has(other)
+      }
+    }
+
     marks[square] = Mark { finding: choices.get(square) else arrival, highlight: :plain }
   }
 
-  for square, finding in survey.separating(pairs) {
+  separating = survey.separating(pairs)
+  spec plain = marks
+  for square, finding in separating {
+    invariant every other: Square {
+      if separating.get(other) is some(evidence) and not _rest.has(other) {
+        marks.get(other) is some(mark)
+          and identical(mark.finding, evidence)
+          and mark.highlight != :plain
+          and (mark.highlight == :direct)
+            == (arrivals.get(other)?.situation.moves_left == evidence.situation.moves_left)
+      } else {
+        identical(marks.get(other), plain.get(other))
+      }
+    }
+
     is_direct = arrivals.get(square)?.situation.moves_left == finding.situation.moves_left
     marks[square] = Mark { finding, highlight: if is_direct { :direct } else { :detour } }
   }
