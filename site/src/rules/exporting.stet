@@ -220,7 +220,6 @@ fn spaced(words: [Text]) -> Text {
     }
   }
 
-  proof words_read_back(words)
   words.join(" ")
 }
 

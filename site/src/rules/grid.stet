@@ -41,8 +41,7 @@ pub fn column_name(x: Coordinate) -> Str { "abcdefghi"[x..x + 1] }
 pub proof fn names_differ(one: Square, other: Square) {
   claim (one.name() == other.name()) == (one == other)
 
-  prove one.name()[0] == 'a' + one.x by { cases one.x }
-  prove other.name()[0] == 'a' + other.x by { cases other.x }
+  prove one.name()[0] == 'a' + one.x
 }
 
 expect Square { x: 2, y: 0 }.name() == "c1"

@@ -79,8 +79,6 @@ pub fn Maze.squares(self) -> List<Square> {
 
   var squares = List<Square>()
   for y in 0..@height {
-    invariant every square: Square { squares.has(square) == (square.x < @width and square.y < y) }
-
     for x in 0..@width {
       invariant every square: Square {
         squares.has(square)

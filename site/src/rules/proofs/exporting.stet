@@ -1,4 +1,4 @@
-// The lemmas behind the claims on the files.
+// The lemma behind the claims on the files.
 part of exporting
 
 // Choosing among the original's findings picks out the situations that are asked for in a version.
@@ -23,18 +23,5 @@ proof fn choices_turn(survey: Survey, symmetry: Symmetry, maze: Maze, selection:
       symmetry.situation(survey.design.maze, finding.situation),
       symmetry.prediction(finding.prediction),
     )
-  }
-}
-
-proof fn words_read_back(words: [Text]) {
-  claim if every word in words { not word.bytes.has(' ') } {
-    every word: Text {
-      if word != "" { has_word(words.join(" "), word) == words.has(word) }
-    }
-  }
-
-  if words.last() is some(last) {
-    words_read_back(words[..words.size - 1])
-    parts_join(words[..words.size - 1].join(" "), ' ', last)
   }
 }

@@ -212,11 +212,6 @@ proof fn ways_turn(
   } by {
     neighbors_turn(symmetry, design.maze, version.maze, from.square, move)
   }
-
-  prove every move: Direction {
-    can_move(version.maze, there, move)
-      == can_move(design.maze, from, symmetry.inverse().direction(move))
-  }
 }
 
 proof fn successors_turn(symmetry: Symmetry, design: Design, version: Design, from: Situation) {
