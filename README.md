@@ -48,27 +48,48 @@ The claims are in site/src/rules. They hold for every maze and setting, in any c
 - **A square separates two strategies only when their best moves have nothing in common.** It's
   proved that a square is marked for highlighting just when that's so in some reachable situation,
   and that no reachable situation is missed or made up. Where nobody can move, nothing is separated.
+- **Each square shows its own predictions.** It's proved that just the reachable squares get a mark
+  for the board to draw, and that it's from a situation on that square. That's the earliest that
+  separates, or else the earliest with a move to choose, if there is one. A highlight is marked as
+  dashed just when its square can be reached sooner.
 - **Ties are always shown.** It's proved that a prediction has every best move and no other, as
-  strategy.stet defines them. Moves are compared in whole numbers, so rounding can't make or break
-  a tie. No strategy is sent into a wall, or left without a move while the trial goes on.
+  strategy.stet defines them, and so has each entry of the JSON and each row of the CSV. Moves are
+  compared in whole numbers, so rounding can't make or break a tie. No strategy is sent into a wall,
+  or left without a move while the trial goes on.
 - **Rotated and mirrored versions keep the same rewards, and the turned predictions.** It's proved
-  that the start and every tile land on the corresponding square, that no reward is added, lost or
-  changed, and that turning a prediction gives just what solving the turned maze would.
+  that every maze can be turned, that the start and every tile land where the version's name says,
+  and that no reward is added, lost or changed. Turning the reachable situations and their
+  predictions gives just what solving the turned maze would.
+- **An exported version is true of its own maze.** It's proved that the JSON and the CSV have just
+  the chosen versions, each under its own name. A version has a prediction for every reachable
+  situation with a move to choose, or only for those that separate if you ask for that, and for no
+  other. Each gives the right square, moves left, rewards collected, best moves and separated pairs.
+  The JSON also has the version's own maze and start, and just its rewards and separating squares.
 
-## What's only tested
+## Where the proofs stop, and what's only tested
 
-- That the definitions in trial.stet and strategy.stet are the model above. They're compared with
-  cases worked by hand, and with a slow model that tries every path.
-- That each version is the one that its name says, and reaches the same situations as the original.
-- All that's drawn or written to a file, including that each proved arrow and highlight gets there.
-- The rounded points, the routes and average scores, which situation a square shows, and whether
-  its border is dashed.
-- Painting, undo, saving, walking and opening files, and that the largest numbers don't overflow.
+- **The definitions.** The proofs take trial.stet and strategy.stet to be the model above. That's
+  tested with cases worked by hand, and with a slow model that shares no rules with them. The two
+  are compared in every reachable situation, at every lookahead: up to 11 moves in generated mazes,
+  and 20 in one small maze.
+- **The files' spelling.** The JSON's proof stops at the values that Stet's encoder is given, and
+  the CSV's covers the first eight cells of each row. The field names and headings, the text of a
+  grid, the CSV's worths, that a1 is the top left, and that nothing is listed twice are only tested.
+  Tests read both files back, and have the slow model solve each version afresh. The SVG pictures
+  are only tested too.
+- **The screen.** No claim covers what's drawn, or what a button passes to the rules. Tests compare
+  whole boards, all eight previews and each download with what the rules give.
+- The rounded points, the routes and average scores, the counts and the chart.
+- Painting, undo, saving, walking and opening files.
+
+Some things are checked as the page runs. A saved or opened design is refused unless it's a maze and
+its numbers are in range. A sum that overflowed, or a walk into a situation with no prediction, would
+stop with an error rather than give a wrong answer. No test meets either, even in the largest maze.
 
 ## The code
 
-site/src/rules has the model, with no vars or views. site/src/state has what the page remembers, and
-site/src/views draws it.
+site/src/rules has the model, with no vars or views, and its proofs/ has the longer lemmas.
+site/src/state has what the page remembers, and site/src/views draws it.
 
 The page uses Stet's look, data table, tabs, menus, dialog, toasts, tooltips, shortcuts, icons, file
 button and undo. It leaves out panes, since the columns need no resizing and have to stack on a
