@@ -83,8 +83,9 @@ The claims are in site/src/rules. They hold for every maze and setting, in any c
 - Painting, undo, saving, walking and opening files.
 
 Some things are checked as the page runs. A saved or opened design is refused unless it's a maze and
-its numbers are in range. A sum that overflowed, or a walk into a situation with no prediction, would
-stop with an error rather than give a wrong answer. No test meets either, even in the largest maze.
+its numbers are in range. A sum that overflowed, or a walk into a situation with no prediction,
+would stop with an error rather than give a wrong answer. A test works out the largest maze with no
+overflow.
 
 ## The code
 
