@@ -1,5 +1,5 @@
 import test_tabs { BrowserTab, css, open_tab }
-import ./reading { paint, squares_with }
+import ./reading { load_example, paint, squares_with }
 
 with test_tabs
 
@@ -30,4 +30,73 @@ test "painting doesn't take back a slider that was held when the screen changed"
   expect tab.value("Move limit") == "20"
   paint(tab, "Erase", ["f1"])
   expect tab.value("Move limit") == "20" and squares_with(tab, ".ice") == "f2 f3"
+}
+
+data Shown { sliders: List<Text>, ice: Text }
+
+fn shown(tab: BrowserTab) -> Shown {
+  Shown { sliders: tab.texts(css(".slider b")), ice: squares_with(tab, ".ice") }
+}
+
+type Hold = number | size | brush
+type Ending = lifted | interrupted | screen_changed | still_held
+type Next = reload | stroke | slider | example
+
+fn hold(tab: BrowserTab, what: Hold) {
+  match what {
+    :number => hold_at_most(tab, "Move limit")
+    :size => hold_at_most(tab, "Height")
+    :brush => {
+      tab.click("Slippery")
+      tab.finger_down(css("#maze"), 50.0, 250.0)
+    }
+  }
+}
+
+fn end_hold(tab: BrowserTab, ending: Ending) {
+  match ending {
+    :lifted => tab.finger_up()
+    :interrupted => tab.cancel_touch()
+    :screen_changed => {
+      for key in ["g", "e", "g", "d"] { tab.press(key) }
+      tab.finger_up()
+    }
+    :still_held => {}
+  }
+}
+
+test "however a drag ends, what it left on the screen is kept, and is one step to undo" {
+  set_time_limit(120s)
+  (what, ending, next) = (each(Hold.all), each(Ending.all), each(Next.all))
+  tab = open_tab("/")
+  first = shown(tab)
+  hold(tab, what)
+  end_hold(tab, ending)
+  dragged = shown(tab)
+  is_abandoned = what == :brush and ending == :interrupted
+  expect (dragged == first) == is_abandoned
+
+  var expected = copy dragged
+  match next {
+    :reload => tab.reload()
+    :stroke => {
+      paint(tab, "Erase", ["f1"])
+      expected.ice = dragged.ice.replace("f1 ", "")
+    }
+    :slider => {
+      tab.type("Chance of slipping", "1")
+      expected.sliders[1] = "10%"
+    }
+    :example => {
+      load_example(tab, "Empty floor")
+      expected = Shown { sliders: ["6 moves"] + first.sliders[1..], ice: "" }
+    }
+  }
+
+  expect shown(tab) == expected
+  if next == :reload { return }
+  tab.click("Undo")
+  expect shown(tab) == dragged
+  if not is_abandoned { tab.click("Undo") }
+  expect shown(tab) == first and tab.is_disabled("Undo")
 }
