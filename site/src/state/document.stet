@@ -7,45 +7,67 @@ import ../rules/examples { Example }
 live saved = storage.slot("design", Example.three_roads.design(), on.outside_change: forget())
 var history = undo.History<Design>.new()
 
-// A stroke or a slider that's still held changes only this, so that it's one step to undo.
-var draft: Design? = none
+// A drag of a brush, or of the slider that has this name. Its end may never be heard, so each
+// change is saved at once, and ending the drag only makes them one step to undo.
+pub type Drag = stroke | slider(Text)
+data Held { drag: Drag, before: Design }
 
-pub live settled = @saved.value
-pub live design = @draft else @settled
-pub live has_draft = @draft is not none
-pub live can_undo = @history.can_undo()
-pub live can_redo = @history.can_redo()
+var held: Held? = none
+live is_mid_step = @held is some(current) and current.before != @design
 
-pub fn preview(take changed: Design) { @draft = changed }
+pub live design = @saved.value
+pub live can_undo = @is_mid_step or @history.can_undo()
+pub live can_redo = not @is_mid_step and @history.can_redo()
 
-pub fn discard() { @draft = none }
+pub fn is_held(drag: Drag) -> Bool { @held?.drag == drag }
 
-pub fn settle() {
-  changed = @draft.take() else return
-  if changed == @settled { return }
-  @history.record(@settled)
-  @saved.set(changed)
+// Ends any other drag, and makes the change to the design as it was when this one began.
+pub fn adjust(drag: Drag, change: fn(edit Design)) {
+  if not is_held(drag) { end_step() }
+  before = @held?.before else @design
+  var changed = copy before
+  change(edit changed)
+  @held = Held { drag, before }
+  save(changed)
 }
 
-pub fn replace_with(take changed: Design) {
-  preview(changed)
-  settle()
+pub fn finish(drag: Drag) {
+  if is_held(drag) { end_step() }
+}
+
+pub fn abandon(drag: Drag) {
+  if is_held(drag) and @held.take() is some(current) { save(current.before) }
+}
+
+fn save(changed: Design) {
+  if changed != @design { @saved.set(changed) }
+}
+
+fn end_step() {
+  current = @held.take() else return
+  if current.before != @design { @history.record(current.before) }
+}
+
+pub fn replace_with(changed: Design) {
+  end_step()
+  if changed != @design { @history.record(@design) }
+  save(changed)
 }
 
 pub fn step_back() {
-  settle()
-  var restored = copy @settled
-  if @history.undo(edit restored) { @saved.set(restored) }
+  end_step()
+  var restored = copy @design
+  if @history.undo(edit restored) { save(restored) }
 }
 
 pub fn step_forward() {
-  settle()
-  var restored = copy @settled
-  if @history.redo(edit restored) { @saved.set(restored) }
+  end_step()
+  var restored = copy @design
+  if @history.redo(edit restored) { save(restored) }
 }
 
 // Undoing now would erase the other tab's work.
 fn forget() {
-  discard()
+  @held = none
   @history.clear()
 }

@@ -37,8 +37,8 @@ pub fn press(square: Square) {
 }
 
 pub fn drag_to(square: Square) {
-  // If the draft has gone, an undo or another tab has ended the stroke.
-  if not document.has_draft { @stroke = none }
+  // Another change, here or in another tab, ends the stroke.
+  if not document.is_held(:stroke) { @stroke = none }
   var longer = @stroke else return
   if longer.squares.last() == square { return }
   longer.extend_to(square)
@@ -47,15 +47,13 @@ pub fn drag_to(square: Square) {
 }
 
 fn draw(take latest: Stroke) {
-  var design = document.settled
-  @refusal = latest.apply(edit design.maze)
-  document.preview(design)
+  document.adjust(:stroke, design => { @refusal = latest.apply(edit design.maze) })
   @stroke = latest
 }
 
 pub fn release() {
   finished = @stroke.take() else return
-  document.settle()
+  document.finish(:stroke)
 
   // A long stroke just goes around the start, which needs no explaining.
   if finished.squares.size == 1 and @refusal is some(why) {
@@ -64,7 +62,7 @@ pub fn release() {
 }
 
 pub fn cancel() {
-  if @stroke.take() is not none { document.discard() }
+  if @stroke.take() is not none { document.abandon(:stroke) }
 }
 
 table explain(why: Refusal) -> Str {

@@ -24,10 +24,7 @@ fn Setting.value_in(self, design: Design) -> Int {
   }
 }
 
-// This starts from the settled design, so squares that are cut off come back while the slider is
-// held.
-fn Setting.preview(self, value: Int) {
-  var design = document.settled
+fn Setting.set_in(self, edit design: Design, value: Int) {
   match self {
     :move_limit => design.move_limit = value
     :slip => design.slip = value
@@ -36,8 +33,6 @@ fn Setting.preview(self, value: Int) {
     :lookahead => design.lookahead = value
     :loss_weight => design.loss_weight = value
   }
-
-  document.preview(design)
 }
 
 fn Setting.describe(self, value: Int) -> Text {
@@ -65,6 +60,13 @@ pub view Settings() {
 
 view Slider(setting: Setting) {
   live current = setting.value_in(document.design)
+  live drag = document.Drag.slider(setting.name)
+
+  // This starts from the design before the drag, so squares that are cut off come back while the
+  // slider is held.
+  fn slide_to(value: Int) {
+    document.adjust(@drag, design => setting.set_in(edit design, value))
+  }
 
   <div class="slider">
     <label for="setting-{setting.name}">{setting.label}</label>
@@ -76,8 +78,8 @@ view Slider(setting: Setting) {
       max={setting.most}
       value={@current}
       aria-valuetext={setting.describe(@current)}
-      on.input={setting.preview(value)}
-      on.change={document.settle()}
+      on.input={slide_to(value)}
+      on.change={document.finish(@drag)}
     />
   </div>
 }
