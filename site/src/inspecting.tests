@@ -73,3 +73,23 @@ test "the inspector opens on the situation that the board shows" {
   expect tab.value("Situation") == "6 moves left, nothing collected"
   expect tab.texts(css("mark")) == ["7.00", "7.00", "2.00", "2.00", "7.00", "7.00"]
 }
+
+// Up and left are sure to win the point. Down fails to about twice in a billion trials.
+test "a move that falls short by less than a millionth doesn't look tied with the best" {
+  tab = open_tab("/")
+  maze = `"maze":[". ~ ~","# . .","A+1 . S",". ~ ~"]`
+  tab.store(:local, "design", `{"move_limit":12,"slip_tenths":2,` + maze + `}`)
+  expect tab.texts(css(".worth"))[..4] == ["1.00", "·", "≈1.00", "1.00"]
+  expect tab.has_text(css("#inspector"), "≈ falls short of the best by less than a millionth.")
+  load_example(tab, "Three roads")
+  expect not tab.has_text(css("#inspector"), "≈")
+}
+
+test "a tiny loss doesn't look tied with nothing" {
+  tab = open_tab("/")
+  maze = `"maze":["S . ~ -6","F+7 . -4 A+3","# -8 C+9 -5","~ -1 . .",". ~ . D+8"]`
+  tab.store(:local, "design", `{"move_limit":8,"slip_tenths":1,` + maze + `}`)
+  tab.press_in(css("#maze"), "right")
+  tab.type("Situation", "5 moves left, F collected")
+  expect tab.texts(css(".worth"))[8..] == ["·", "−0.0001", "0.0000", "0.0000"]
+}
