@@ -1,5 +1,12 @@
+import json
 import test_tabs { css, open_tab }
 import ./reading { load_example, paint, squares_with }
+import ./rules/choice { listed }
+import ./rules/grid { Direction }
+import ./rules/samples { crowded_design }
+import ./rules/strategy { Strategy }
+import ./rules/survey { Survey }
+import ./views/wording
 
 with test_tabs
 
@@ -92,4 +99,37 @@ test "a tiny loss doesn't look tied with nothing" {
   tab.press_in(css("#maze"), "right")
   tab.type("Situation", "5 moves left, F collected")
   expect tab.texts(css(".worth"))[8..] == ["·", "−0.0001", "0.0000", "0.0000"]
+}
+
+// What a reader takes a cell to say: its number, and whether it's marked as only nearly that.
+fn reading_of(cell: Str) -> (F64, Bool) {
+  number = cell.replace("≈", "").replace("−", "-").to_float() else panic("that isn't a number")
+  (number, cell.starts_with("≈"))
+}
+
+// Near misses are common with one reward, plenty of ice and many moves to spare.
+test "a move's worth reads like the best one's just when they tie" (seed: u32) {
+  var design = crowded_design(seed)
+  design.move_limit = 20
+  for square in design.maze.squares() {
+    tile = design.maze.tile(square)
+    if tile is :reward(:b | :c, _) | :penalty(1..=6) { design.maze.paint(square, :ice, 1) }
+  }
+
+  tab = open_tab("/")
+  tab.store(:local, "design", json.encode(design))
+  for finding in Survey(design).choices_at(design.maze.start) {
+    tab.type("Situation", wording.situation(design.maze, finding.situation))
+    cells = tab.texts(css(".worth"))
+    for row, strategy in Strategy.all {
+      best = listed(finding.prediction.of(strategy))
+      top = reading_of(cells[4 * row + Int(best[0])])
+      for column, move in Direction.all {
+        worth = finding.points[row].at(move) else continue
+        shown = reading_of(cells[4 * row + column])
+        expect (shown == top) == best.has(move) and (shown.0 - worth).abs() < 0.00501
+        expect not shown.1 or (shown.0 == top.0 and not best.has(move))
+      }
+    }
+  }
 }
