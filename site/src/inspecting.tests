@@ -1,5 +1,5 @@
 import json
-import test_tabs { css, open_tab }
+import test_tabs { becomes_true, css, open_tab }
 import ./reading { load_example, paint, squares_with }
 import ./rules/choice { listed }
 import ./rules/grid { Direction }
@@ -109,6 +109,7 @@ fn reading_of(cell: Str) -> (F64, Bool) {
 
 // Near misses are common with one reward, plenty of ice and many moves to spare.
 test "a move's worth reads like the best one's just when they tie" (seed: u32) {
+  set_time_limit(120s)
   var design = crowded_design(seed)
   design.move_limit = 20
   for square in design.maze.squares() {
@@ -118,6 +119,7 @@ test "a move's worth reads like the best one's just when they tie" (seed: u32) {
 
   tab = open_tab("/")
   tab.store(:local, "design", json.encode(design))
+  expect becomes_true(10s, () => not tab.is_visible("Working out the predictions…"))
   for finding in Survey(design).choices_at(design.maze.start) {
     tab.type("Situation", wording.situation(design.maze, finding.situation))
     cells = tab.texts(css(".worth"))

@@ -38,13 +38,22 @@ pub view Reasons(finding: Finding) {
     }
   </data_table.Table>
   <small class="muted">"Points as each strategy counts them, best moves boxed."</small>
+  if has_close_call(finding) {
+    <small class="muted">"≈ falls short of the best by less than a millionth."</small>
+  }
+}
+
+fn has_close_call(finding: Finding) -> Bool {
+  Strategy.all.any(strategy => {
+    (worths, best) = (finding.points[Int(strategy)], finding.prediction.of(strategy))
+    Direction.all.any(move => wording.is_too_close(worths, best, move))
+  })
 }
 
 view Worth(finding: Finding, strategy: Strategy, move: Direction) {
   (worths, best) = (finding.points[Int(strategy)], finding.prediction.of(strategy))
 
-  if worths.at(move) is some(worth) {
-    shown = wording.points(worth, wording.places_for(worths, best))
+  if wording.worth(worths, best, move) is some(shown) {
     if best.at(move) {
       <mark class="worth {strategy.name}">{shown}</mark>
     } else {

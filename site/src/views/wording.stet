@@ -11,17 +11,38 @@ pub fn situation(maze: Maze, now: Situation) -> Text {
   "{moves_left(now.moves_left)}, {if letters.is_empty() { "nothing" } else { letters }} collected"
 }
 
-pub fn points(amount: F64, places: Int = 2) -> Text { amount.to_fixed(places).replace("-", "−") }
+// Rounding first keeps a tiny loss from being written as −0.00.
+pub fn points(amount: F64, places: Int = 2) -> Text {
+  amount.round_to(places).to_fixed(places).replace("-", "−")
+}
 
-// Two decimal places, or up to six if a move would look tied with the best when it isn't.
-pub fn places_for(worths: Compass<F64?>, best: Moves) -> Int {
-  top = worths.at(listed(best).first() else return 2) else return 2
-  others = Direction.all.filter(move => not best.at(move)).filter_map(move => worths.at(move))
-  for places in 2..6 {
-    if others.all(other => other.to_fixed(places) != top.to_fixed(places)) { return places }
+// Whether a move isn't among the best, though its worth is the same to this many places.
+fn looks_tied(worths: Compass<F64?>, best: Moves, move: Direction, places: Int) -> Bool {
+  top = worths.at(listed(best).first() else return false) else return false
+  not best.at(move) and worths.at(move) is some(own) and points(own, places) == points(top, places)
+}
+
+const most_places = 6
+
+// Two decimal places, or as many more as tell a near miss from the best move.
+fn places_for(worths: Compass<F64?>, best: Moves) -> Int {
+  distinct = Direction.all.filter(move => not looks_tied(worths, best, move, most_places))
+  for places in 2..most_places {
+    if not distinct.any(move => looks_tied(worths, best, move, places)) { return places }
   }
 
-  6
+  most_places
+}
+
+// Whether a move falls short of the best by too little to show.
+pub fn is_too_close(worths: Compass<F64?>, best: Moves, move: Direction) -> Bool {
+  looks_tied(worths, best, move, places_for(worths, best))
+}
+
+// What a move is worth, which reads like the best move's worth only if they tie.
+pub fn worth(worths: Compass<F64?>, best: Moves, move: Direction) -> Text? {
+  number = points(try worths.at(move), places_for(worths, best))
+  if is_too_close(worths, best, move) { "≈{number}" } else { number }
 }
 
 test "a near miss gets enough places to show it, and a tie gets no more" {
