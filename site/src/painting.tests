@@ -1,4 +1,4 @@
-import test_tabs { css, open_tab }
+import test_tabs { BoundingBox, BrowserTab, css, open_tab }
 import ./reading { arrows_on, paint, point_to, squares_with }
 
 with test_tabs
@@ -133,4 +133,19 @@ test "a touch that's interrupted paints nothing" {
   expect squares_with(tab, ".wall") != first_walls
   tab.cancel_touch()
   expect squares_with(tab, ".wall") == first_walls
+}
+
+test "a click on a column's letter doesn't paint over the reward below it" {
+  tab = open_tab("/")
+  tab.click("Wall")
+  press_at(tab, tab.bounding_box(css("#maze > g > text", text: "a")))
+  expect squares_with(tab, ".reward") == "a1 g2 d5" and tab.is_disabled("Undo")
+}
+
+// Clicks whatever is in the middle of this part of the window.
+fn press_at(tab: BrowserTab, box: BoundingBox) {
+  app = tab.bounding_box(css(".app"))
+  tab.point_at(css(".app"), box.x + box.width / 2.0 - app.x, box.y + box.height / 2.0 - app.y)
+  tab.pointer_down()
+  tab.pointer_up()
 }
