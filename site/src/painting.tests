@@ -142,6 +142,27 @@ test "a click on a column's letter doesn't paint over the reward below it" {
   expect squares_with(tab, ".reward") == "a1 g2 d5" and tab.is_disabled("Undo")
 }
 
+test "a click paints the square that it's on, and nothing if it's beside the board" {
+  set_time_limit(120s)
+  tab = open_tab("/")
+  tab.click("Slippery")
+  for label in tab.bounding_boxes(css("#maze > g > text")) { press_at(tab, label) }
+  expect tab.is_disabled("Undo")
+
+  // Just outside each corner of the board, and then just inside.
+  board = tab.bounding_box(css("#maze"))
+  for inset in [-10.0, 10.0] {
+    for y in [board.y + inset, board.y + board.height - inset] {
+      for x in [board.x + inset, board.x + board.width - inset] {
+        press_at(tab, BoundingBox { x, y, width: 0.0, height: 0.0 })
+      }
+    }
+
+    expect squares_with(tab, ".ice")
+      == if inset < 0.0 { "f1 f2 f3" } else { "a1 f1 g1 f2 f3 a5 g5" }
+  }
+}
+
 // Clicks whatever is in the middle of this part of the window.
 fn press_at(tab: BrowserTab, box: BoundingBox) {
   app = tab.bounding_box(css(".app"))
