@@ -7,5 +7,7 @@
 }
 
 svg { display: block; width: 100%; overflow: visible; user-select: none; border-radius: 8px; outline-offset: 4px }
-text { font-size: 15px; fill: var(--muted-foreground); text-anchor: middle; dominant-baseline: central }
+
+/* The names lie outside the maze, where a press would count as one on the nearest square. */
+text { font-size: 15px; fill: var(--muted-foreground); text-anchor: middle; dominant-baseline: central; pointer-events: none }
 .thumbnail { aspect-ratio: 1 }
