@@ -5,6 +5,7 @@ import ./rules/examples { Example }
 import ./rules/exporting { Selection }
 import ./rules/picture
 import ./rules/survey { Survey }
+import ./rules/symmetry { Symmetry }
 
 with test_tabs
 
@@ -18,6 +19,17 @@ test "each preview shows its version, with the predictions turned" {
   expect tab.count(css("#mirrored [data-square=d3] [data-move=left] .planner")) == 1
   load_example(tab, "Empty floor")
   expect tab.count(css(".version .warning")) == 6
+}
+
+// The claims are about a version's name in the files, and say nothing of its caption.
+test "each preview's caption says what its name in the files does" {
+  tab = open_tab("/")
+  tab.click("Export")
+  for symmetry in Symmetry.all {
+    name = symmetry.name.replace("mirrored_rotated", "mirrored,_then").replace("_", " ")
+    captions = tab.texts(css("#{symmetry.name} label"))
+    expect captions.map(caption => caption.replace("°", "").lower_ascii()) == [name]
+  }
 }
 
 test "the files have just what was chosen" {
