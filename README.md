@@ -10,17 +10,34 @@ experimental, and has only been tried in Chromium.
     stet prove          # proves the claims
     stet release        # writes the site to site/dist
 
+## Open questions
+
+1. **Should a tiny advantage separate strategies?** Today any difference does, however small. With
+   slippery floor and moves to spare, a square can be gold because of less than a millionth of a
+   point, which no participant could notice. So inspect a square before you rely on it. The
+   alternative is a margin within which moves count as tied.
+2. **Which arrows should a square show if it's reached equally soon with different rewards
+   collected?** Today the board shows just one of those situations, so a symmetrical maze can have
+   lopsided arrows. The inspector and the files have them all. The alternative is to mark such a
+   square.
+3. **Should the page keep more than one design?** Today an example or an opened file replaces yours
+   without asking, and after a reload Undo can't bring it back. Export the JSON to keep a design.
+
 ## Using it
 
 - **Design.** Paint walls, rewards, penalties and slippery floor, and set the move limit. Arrows
   show each strategy's best moves, and gold marks the squares that separate. Inspect a square to see
-  what every move is worth. The design is saved in the browser, and changes can be undone.
-- **Walk.** Try the maze with the arrow keys, and see which strategy your choices fit.
+  what every move is worth, where ≈ marks one that's short of the best by too little to show. Each
+  change is saved in the browser at once. It can be undone until you reload, or edit in another tab.
+- **Walk.** Try the maze with the arrow keys, and see which strategy your choices fit. A walk is
+  forgotten when you leave its screen or change the design.
 - **Export.** Download any of the eight rotated and mirrored versions: as JSON with the predicted
   moves, as CSV with what each move is worth too, or as SVG pictures. **Open** reads the JSON back.
 
-In the files, a1 is the top left square, and rotations are clockwise. In a grid, `S` is the start,
-`.` floor, `#` a wall, `~` slippery floor, `A+5` reward A and `-3` a penalty.
+In the files, a1 is the top left square, rotations are clockwise, and mirroring swaps left and
+right. In a grid, `S` is the start, `.` floor, `#` a wall, `~` slippery floor, `A+5` reward A and
+`-3` a penalty. The CSV rounds worths to six places, so moves that aren't tied can have the same
+number. Take the best moves from the strategies' own columns, which are exact.
 
 ## The model
 
@@ -50,8 +67,9 @@ The claims are in site/src/rules. They hold for every maze and setting, in any c
   and that no reachable situation is missed or made up. Where nobody can move, nothing is separated.
 - **Each square shows its own predictions.** It's proved that just the reachable squares get a mark
   for the board to draw, and that it's from a situation on that square. That's the earliest that
-  separates, or else the earliest with a move to choose, if there is one. A highlight is marked as
-  dashed just when its square can be reached sooner.
+  separates, or else the earliest with a move to choose, if there is one. If several are equally
+  early, it may be any of them. A highlight is marked as dashed just when its square can be reached
+  sooner.
 - **Ties are always shown.** It's proved that a prediction has every best move and no other, as
   strategy.stet defines them, and so has each entry of the JSON and each row of the CSV. Moves are
   compared in whole numbers, so rounding can't make or break a tie. No strategy is sent into a wall,
@@ -78,14 +96,15 @@ The claims are in site/src/rules. They hold for every maze and setting, in any c
   Tests read both files back, and have the slow model solve each version afresh. The SVG pictures
   are only tested too.
 - **The screen.** No claim covers what's drawn, or what a button passes to the rules. Tests compare
-  whole boards, all eight previews and each download with what the rules give.
+  whole boards, all eight previews and their captions, the inspector's worths and each download with
+  what the rules give.
 - The rounded points, the routes and average scores, the counts and the chart.
 - Painting, undo, saving, walking and opening files.
 
 Some things are checked as the page runs. A saved or opened design is refused unless it's a maze and
-its numbers are in range. A sum that overflowed, or a walk into a situation with no prediction,
-would stop with an error rather than give a wrong answer. A test works out the largest maze with no
-overflow.
+its numbers are in range, though a number that's left out gets its default. A sum that overflowed,
+or a walk into a situation with no prediction, would stop with an error rather than give a wrong
+answer. A test works out the largest maze with no overflow.
 
 ## The code
 
