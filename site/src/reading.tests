@@ -49,3 +49,13 @@ pub fn load_example(tab: BrowserTab, title: Str) {
   tab.click("Examples")
   tab.click(css("[role=menuitem] strong", text: title))
 }
+
+pub fn open_file(tab: BrowserTab, contents: Str) {
+  tab.add_file("maze.json", "application/json", contents.bytes)
+  tab.type(css("input[type=file]"), "maze.json")
+}
+
+pub const ring_design = `{"maze":["A+5 . B+5",". # .",". S ."],`
+  + `"move_limit":6,"slip_tenths":4,"lookahead":2,"loss_weight_quarters":9}`
+
+pub const ring_file = `{"design":` + ring_design + `}`
