@@ -20,8 +20,6 @@ experimental, and has only been tried in Chromium.
    collected?** Today the board shows just one of those situations, so a symmetrical maze can have
    lopsided arrows. The inspector and the files have them all. The alternative is to mark such a
    square.
-3. **Should the page keep more than one design?** Today an example or an opened file replaces yours
-   without asking, and after a reload Undo can't bring it back. Export the JSON to keep a design.
 
 ## Using it
 
@@ -33,6 +31,10 @@ experimental, and has only been tried in Chromium.
   forgotten when you leave its screen or change the design.
 - **Export.** Download any of the eight rotated and mirrored versions: as JSON with the predicted
   moves, as CSV with what each move is worth too, or as SVG pictures. **Open** reads the JSON back.
+
+The page keeps one design, so export the JSON to keep another. It asks before an example or a file
+replaces yours, unless yours is the same as that one or as an example, settings included. Replacing
+can be undone, and keeping yours changes nothing.
 
 In the files, a1 is the top left square, rotations are clockwise, and mirroring swaps left and
 right. In a grid, `S` is the start, `.` floor, `#` a wall, `~` slippery floor, `A+5` reward A and
@@ -60,7 +62,7 @@ The brief leaves these open, so check that they suit your experiment.
 
 ## Its rules, and what's proved
 
-The claims are in site/src/rules. They hold for every maze and setting, in any call that returns.
+Most claims are in site/src/rules. They hold for every maze and setting, in any call that returns.
 
 - **A square separates two strategies only when their best moves have nothing in common.** It's
   proved that a square is marked for highlighting just when that's so in some reachable situation,
@@ -83,6 +85,10 @@ The claims are in site/src/rules. They hold for every maze and setting, in any c
   situation with a move to choose, or only for those that separate if you ask for that, and for no
   other. Each gives the right square, moves left, rewards collected, best moves and separated pairs.
   The JSON also has the version's own maze and start, and just its rewards and separating squares.
+- **An example or a file never replaces your own work unless you agree.** It's proved, in
+  site/src/app.stet, that the page only puts a whole design in place of yours after a yes, or after
+  finding that nothing would be lost. What counts as lost, and that a no changes nothing, are only
+  tested. This proof relies on Stet's experimental model of a page.
 
 ## Where the proofs stop, and what's only tested
 

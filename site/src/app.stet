@@ -1,15 +1,23 @@
+import widgets/dialog
 import widgets/shortcuts
 import widgets/tabs
 import widgets/toasts
 import widgets/tooltips
 import ./commands
+import ./rules/examples
 import ./state/analysis
+import ./state/document
 import ./state/screens { Screen }
 import ./views/designing { Designing }
 import ./views/help { Help }
 import ./views/top_bar { TopBar }
 import ./views/versions { Versions }
 import ./views/walking { Walking }
+
+// An example or a file never replaces her own work unless she agrees.
+claim before document.replace_with(incoming) {
+  dialog.confirm returned true or examples.would_lose_work(_, incoming) returned false
+}
 
 view Page() {
   var listener = shortcuts.Listener()
@@ -31,6 +39,7 @@ view Page() {
     </TopBar>
     <main><tabs.Panel id="screens"><CurrentScreen/></tabs.Panel></main>
     if screens.shows_help { <Help on.close={screens.set_help(false)}/> }
+    <dialog.ConfirmDialog/>
     <toasts.ToastList/>
     <tooltips.Tooltips/>
   </div>

@@ -55,6 +55,7 @@ test "each download is just what the rules write for the latest design" {
   load_example(tab, "Thin ice")
   tab.type("Move limit", "20")
   load_example(tab, "The toll gate")
+  tab.click("Replace")
   tab.click("Export")
   tab.click("Undo")
   for label in tab.texts(css(".version label"))[..5] { tab.click(label) }

@@ -70,6 +70,7 @@ test "a maze that separates nothing gets advice" {
   expect tab.is_visible("No square separates strategies yet")
     and squares_with(tab, ".highlight") == ""
   load_example(tab, "Empty floor")
+  tab.click("Replace")
   expect tab.is_visible("Paint a reward, so that there's something to plan for.")
   expect tab.is_visible("There are no predictions without a reward.")
 }
@@ -89,6 +90,7 @@ test "a move that falls short by less than a millionth doesn't look tied with th
   expect tab.texts(css(".worth"))[..4] == ["1.00", "·", "≈1.00", "1.00"]
   expect tab.has_text(css("#inspector"), "≈ falls short of the best by less than a millionth.")
   load_example(tab, "Three roads")
+  tab.click("Replace")
   expect not tab.has_text(css("#inspector"), "≈")
 }
 

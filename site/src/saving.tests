@@ -89,6 +89,7 @@ test "however a drag ends, what it left on the screen is kept, and is one step t
     }
     :example => {
       load_example(tab, "Empty floor")
+      if not is_abandoned { tab.click("Replace") }
       expected = Shown { sliders: ["6 moves"] + first.sliders[1..], ice: "" }
     }
   }

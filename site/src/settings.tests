@@ -59,6 +59,7 @@ test "the chart counts the squares for each limit, and a bar sets that limit" {
   tab.click("Limit of 7")
   expect tab.value("Move limit") == "7" and tab.count(css(".highlight")) == 5
   load_example(tab, "Empty floor")
+  tab.click("Replace")
   expect tab.count(css("#limits .count")) == 0
   wait(1s)
   expect tab.count(css("#limits .count", text: "0")) == 20

@@ -61,3 +61,8 @@ pub fn Example.design(self) -> Design {
     :blank => Design { maze: blank, move_limit: 6 }
   }
 }
+
+// An example is nobody's own work, since the menu can always bring it back.
+pub fn would_lose_work(current: Design, incoming: Design) -> Bool {
+  current != incoming and not Example.all.any(example => example.design() == current)
+}

@@ -1,8 +1,9 @@
 // The design that's being edited, which is saved in the browser, and its history.
 import storage
 import extra/undo
+import widgets/dialog
 import ../rules/design { Design }
-import ../rules/examples { Example }
+import ../rules/examples { Example, would_lose_work }
 
 live saved = storage.slot("design", Example.three_roads.design(), on.outside_change: forget())
 var history = undo.History<Design>.new()
@@ -48,7 +49,25 @@ fn end_step() {
   if current.before != @design { @history.record(current.before) }
 }
 
-pub fn replace_with(changed: Design) {
+// Puts an example or a file's design in place of this one, and asks first if that would lose her
+// own work. Returns false if she keeps hers.
+pub fn offer(incoming: Design, name: Str) -> Bool {
+  if would_lose_work(@design, incoming) and not await agrees_to_replace(name) { return false }
+  replace_with(incoming)
+  true
+}
+
+fn agrees_to_replace(name: Str) -> Bool {
+  await dialog.confirm(
+    "Replace your design with “{name}”?",
+    detail: "The page keeps only one. Undo can bring yours back, but not after a reload.",
+    accept: "Replace",
+    decline: "Keep mine",
+    is_destructive: true,
+  )
+}
+
+fn replace_with(changed: Design) {
   end_step()
   if changed != @design { @history.record(@design) }
   save(changed)

@@ -1,6 +1,6 @@
 // How many squares would separate under each move limit, which helps in choosing one.
 import ../rules/design { Design }
-import ../rules/trial { max_moves }
+import ../rules/trial { MoveLimit, max_moves }
 import ../state/analysis
 import ../state/document
 
@@ -34,7 +34,7 @@ pub view Limits() {
           aria-label="Limit of {move_limit}"
           data-tip={tip(move_limit, count)}
           aria-pressed={document.design.move_limit == move_limit}
-          on.click={document.replace_with(Design { ..document.design, move_limit })}
+          on.click={choose(move_limit)}
         >
           if count is some(squares) { <span class="count">{squares}</span> }
           <span class="bar" style.height="{2 + 56 * (count else 0) / @tallest}px"></span>
@@ -45,6 +45,12 @@ pub view Limits() {
       }
     </div>
   </section>
+}
+
+fn choose(move_limit: MoveLimit) {
+  drag = document.Drag.slider("chart")
+  document.adjust(drag, design => design.move_limit = move_limit)
+  document.finish(drag)
 }
 
 fn tip(move_limit: Int, count: Int?) -> Text {

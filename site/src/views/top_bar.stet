@@ -54,7 +54,7 @@ view ExampleMenu() {
   <menus.Menu class="ghost">
     view label() { <Icon name={icons.layout_grid}/>"Examples" }
     for example in Example.all {
-      <menus.MenuItem on.click={document.replace_with(example.design())}>
+      <menus.MenuItem on.click={open_example(example)}>
         <span class="example">
           <strong>{example.title}</strong><small>{example.summary}</small>
         </span>
@@ -63,12 +63,18 @@ view ExampleMenu() {
   </menus.Menu>
 }
 
+action open_example(example: Example) {
+  restart if running
+
+  _ = await document.offer(example.design(), example.title)
+}
+
 action open_file(file: File) {
   restart if running
 
   if await Files.read_text(file) is some(text) and exporting.design_in(text) is some(design) {
-    document.replace_with(design)
-    toasts.show("Opened {Files.name(file)}.", kind: :success)
+    name = Files.name(file)
+    if await document.offer(design, name) { toasts.show("Opened {name}.", kind: :success) }
   } else {
     toasts.show("That isn't a JSON file that was exported from here.", kind: :error)
   }
