@@ -36,6 +36,10 @@ The page keeps one design, so export the JSON to keep another. It asks before an
 replaces yours, unless yours is the same as that one or as an example, settings included. Replacing
 can be undone, and keeping yours changes nothing.
 
+A file opens only if its design has the `maze` and all four settings, each a whole number in its
+range: `move_limit` 1 to 20, `slip_tenths` 0 to 8, `lookahead` 1 to 6 and `loss_weight_quarters` 4
+to 20. Other fields are ignored. A refused file changes nothing, and the page names one mistake.
+
 In the files, a1 is the top left square, rotations are clockwise, and mirroring swaps left and
 right. In a grid, `S` is the start, `.` floor, `#` a wall, `~` slippery floor, `A+5` reward A and
 `-3` a penalty. The CSV rounds worths to six places, so moves that aren't tied can have the same
@@ -108,9 +112,10 @@ Most claims are in site/src/rules. They hold for every maze and setting, in any 
 - Painting, undo, saving, walking and opening files.
 
 Some things are checked as the page runs. A saved or opened design is refused unless it's a maze and
-its numbers are in range, though a number that's left out gets its default. A sum that overflowed,
-or a walk into a situation with no prediction, would stop with an error rather than give a wrong
-answer. A test works out the largest maze with no overflow.
+its numbers are in range. A file has to state them all, but one that's left out of the design saved
+in the browser gets its default. A sum that overflowed, or a walk into a situation with no
+prediction, would stop with an error rather than give a wrong answer. A test works out the largest
+maze with no overflow.
 
 ## The code
 

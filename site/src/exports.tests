@@ -94,7 +94,7 @@ test "an exported file opens again, and any other file changes nothing" {
   wait(1s)
 
   other = open_tab("/", browser: "colleague")
-  other.add_file("notes.json", "application/json", `{"design":{"maze":["S"]}}`.bytes)
+  other.add_file("notes.json", "application/json", `{"notes":{"maze":["S"]}}`.bytes)
   other.type(css("input[type=file]"), "notes.json")
   expect other.is_visible("That isn't a JSON file that was exported from here.")
   expect squares_with(other, ".highlight") == "d3 f3"

@@ -44,8 +44,9 @@ test "so is each other setting" {
   )
 }
 
-test "a file with no start is refused for its maze" {
-  expect_refused(ring_file.replace("S", "."), "The maze in that file is wrong or missing.")
+test "a file with no start, or too few squares, is refused for its maze" {
+  file = each(ring_file.replace("S", "."), `{"design":{"maze":["S"]}}`)
+  expect_refused(file, "The maze in that file is wrong or missing.")
 }
 
 test "a file that isn't JSON, or has no design, wasn't exported from here" {

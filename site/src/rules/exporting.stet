@@ -51,10 +51,6 @@ pub fn to_json(survey: Survey, selection: Selection) -> Text {
   json.encode(Bundle { design: survey.design, versions })
 }
 
-data Reopened is Json { design: Design }
-
-pub fn design_in(exported: Str) -> Design? { json.try_decode<Reopened>(exported)?.design }
-
 fn version(survey: Survey, selection: Selection, symmetry: Symmetry) -> Version {
   claim result.is_true(survey.design, selection, symmetry)
 

@@ -1,4 +1,5 @@
 import ./examples { Example }
+import ./importing { design_in }
 import ./model { Place, Verdict, verdicts }
 import ./notation { drawn }
 import ./samples { Sketch, crowded_design, square }
@@ -83,20 +84,6 @@ test "a square is listed even if it separates only one pair" {
 
   file = json.decode<JsonFile>(to_json(survey, Selection { versions: [:original] }))
   expect file.versions[0].separating_squares.has(maze.start.name())
-}
-
-test "a file whose numbers are out of range isn't opened" {
-  maze = `"maze":["S . .",". . .",". . A+1"]`
-  (field, least, most) = each(
-    ("move_limit", 1, 20),
-    ("slip_tenths", 0, 8),
-    ("lookahead", 1, 6),
-    ("loss_weight_quarters", 4, 20),
-  )
-  opens = [least - 1, least, most, most + 1].map(
-    number => design_in(`{"design":{` + "{maze},\"{field}\":{number}" + `}}`) is not none
-  )
-  expect opens == [false, true, true, false]
 }
 
 // The rest reads the files as an experiment would, and has the model solve each version afresh.

@@ -1,8 +1,5 @@
-import json
-import ./design { Design, Lookahead, Weight }
-import ./exporting { design_in }
+import ./examples { Example }
 import ./samples { Sketch }
-import ./trial { MoveLimit, Slip }
 
 table Field            | too_low: Str | too_high: Str {
   maze                 | `["S"]`      | `["S S S","S S S","S S S"]`
@@ -45,6 +42,19 @@ fn file_with(design: Design, mistakes: [(Field, Mistake)]) -> Text {
   `{"move_limit":3,"design":{"slip":1,` + written.join(",") + `}}`
 }
 
+// The field that the file is refused for, or none if it opens.
+fn blamed(file: Str) -> Text? {
+  _ = design_in(file) catch why {
+    return match why {
+      :not_exported => "the whole file"
+      :wrong_maze => "maze"
+      :wrong_setting(setting) => setting.name
+    }
+  }
+
+  none
+}
+
 test "a file opens with just the settings that it states, and any mistake refuses it" (
   sketch: Sketch,
   move_limit: MoveLimit,
@@ -56,6 +66,23 @@ test "a file opens with just the settings that it states, and any mistake refuse
 ) {
   design = Design { maze: sketch.maze(), move_limit, slip, lookahead, loss_weight }
   expect design_in(file_with(design, [])) == design
-  expect design_in(file_with(design, [first])) is none
-  expect design_in(file_with(design, [first] + others)) is none
+  expect blamed(file_with(design, [first])) == first.0.name
+
+  mistakes = [first] + others
+  expect mistakes.any(made => blamed(file_with(design, mistakes)) == made.0.name)
+}
+
+test "a setting opens in just the range that its refusal gives" {
+  (setting, number) = (each(Setting.all), each(-1..23))
+  field = Field.from_name(setting.name) else panic("a file has no such field")
+  file = file_with(Example.blank.design(), [(field, :too_low)])
+    .replace(member(field.name, field.too_low), member(field.name, "{number}"))
+  expect blamed(file) == if setting.least <= number <= setting.most { none } else { setting.name }
+}
+
+expect design_in(`{"design":{"maze":["S . .",". . .",3]}}`) fails Refusal.wrong_maze
+
+test "nothing in particular is blamed unless the file is JSON and has a design" {
+  file = each("", "[]", `{}`, `{"design":null}`, `{"design":[]}`, `{"design":{"move_limit":25}`)
+  expect design_in(file) fails Refusal.not_exported
 }

@@ -4,7 +4,7 @@ import uploads
 import widgets/menus
 import widgets/toasts
 import ../rules/examples { Example }
-import ../rules/exporting
+import ../rules/importing { Refusal }
 import ../state/document
 import ../state/screens
 
@@ -72,10 +72,19 @@ action open_example(example: Example) {
 action open_file(file: File) {
   restart if running
 
-  if await Files.read_text(file) is some(text) and exporting.design_in(text) is some(design) {
-    name = Files.name(file)
-    if await document.offer(design, name) { toasts.show("Opened {name}.", kind: :success) }
-  } else {
-    toasts.show("That isn't a JSON file that was exported from here.", kind: :error)
+  text = await Files.read_text(file) else return refuse(:not_exported)
+  design = importing.design_in(text) catch why { return refuse(why) }
+  name = Files.name(file)
+  if await document.offer(design, name) { toasts.show("Opened {name}.", kind: :success) }
+}
+
+fn refuse(why: Refusal) {
+  message: Text = match why {
+    :not_exported => "That isn't a JSON file that was exported from here."
+    :wrong_maze => "The maze in that file is wrong or missing."
+    :wrong_setting(setting) => "That file's design needs {setting.name}, as a whole number "
+      + "from {setting.least} to {setting.most}."
   }
+
+  toasts.show(message, kind: :error)
 }
