@@ -1,5 +1,5 @@
 import test_tabs { BrowserTab, css, open_tab }
-import ./reading { load_example, paint, squares_with }
+import ./reading { load_example, paint, ring_design, squares_with }
 
 with test_tabs
 
@@ -100,4 +100,15 @@ test "however a drag ends, what it left on the screen is kept, and is one step t
   expect shown(tab) == dragged
   if not is_abandoned { tab.click("Undo") }
   expect shown(tab) == first and tab.is_disabled("Undo")
+}
+
+const unreadable = "The saved design couldn't be read, so this is the first example."
+
+test "she's told when the saved design couldn't be read, and not on a first visit" {
+  tab = open_tab("/")
+  expect not tab.is_visible(unreadable)
+  tab.store(:local, "design", ring_design.replace(`"move_limit":6`, `"move_limit":25`))
+  tab.reload()
+  expect squares_with(tab, ".reward") == "a1 g2 d5" and tab.value("Move limit") == "5"
+  expect tab.is_visible(unreadable)
 }
