@@ -1,4 +1,4 @@
-import test_tabs { BrowserTab, css, open_tab }
+import test_tabs { BrowserTab, css, open_tab, wait }
 import ./reading { load_example, paint, ring_design, squares_with }
 
 with test_tabs
@@ -111,4 +111,31 @@ test "she's told when the saved design couldn't be read, and not on a first visi
   tab.reload()
   expect squares_with(tab, ".reward") == "a1 g2 d5" and tab.value("Move limit") == "5"
   expect tab.is_visible(unreadable)
+}
+
+test "however the saved design is damaged, she's told until a new one is saved" {
+  set_time_limit(120s)
+  damaged = each<Text>(
+    "",
+    "null",
+    "\{}",
+    ring_design[..40],
+    ring_design.replace("S", "."),
+    ring_design.replace(`"lookahead":2`, `"lookahead":"2"`),
+  )
+  (is_reloaded, screen) = each((true, "Design"), (false, "Export"))
+  tab = open_tab("/")
+  tab.store(:local, "design", ring_design)
+  tab.click(screen)
+  expect not tab.is_visible(unreadable)
+
+  tab.store(:local, "design", damaged)
+  if is_reloaded { tab.reload() }
+  wait(1m)
+  expect tab.is_visible(unreadable) and tab.stored(:local, "design") == damaged
+
+  load_example(tab, each("Thin ice", "Three roads"))
+  expect not tab.is_visible(unreadable)
+  tab.reload()
+  expect not tab.is_visible(unreadable)
 }
