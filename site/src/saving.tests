@@ -102,7 +102,7 @@ test "however a drag ends, what it left on the screen is kept, and is one step t
   expect shown(tab) == first and tab.is_disabled("Undo")
 }
 
-const unreadable = "The saved design couldn't be read, so this is the first example."
+const unreadable = "The saved design couldn't be read. Your next change will be saved in its place."
 
 test "she's told when the saved design couldn't be read, and not on a first visit" {
   tab = open_tab("/")
@@ -134,7 +134,7 @@ test "however the saved design is damaged, she's told until a new one is saved" 
   wait(1m)
   expect tab.is_visible(unreadable) and tab.stored(:local, "design") == damaged
 
-  load_example(tab, each("Thin ice", "Three roads"))
+  for control in ["Design", "Limit of 4"] { tab.click(control) }
   expect not tab.is_visible(unreadable)
   tab.reload()
   expect not tab.is_visible(unreadable)

@@ -17,6 +17,7 @@ var held: Held? = none
 live is_mid_step = @held is some(current) and current.before != @design
 
 pub live design = @saved.value
+pub live is_unreadable = @saved.is_unreadable
 pub live can_undo = @is_mid_step or @history.can_undo()
 pub live can_redo = not @is_mid_step and @history.can_redo()
 
