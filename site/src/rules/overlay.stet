@@ -1,16 +1,31 @@
 // What the board shows on each square.
 import ./grid { Square }
-import ./strategy { Pair }
+import ./strategy { Pair, Strategy }
 import ./survey { Finding, Survey }
 
 // A square may separate strategies as soon as it can be reached, or only after a detour.
 pub type Highlight = plain | direct | detour
 
 // The arrows and the highlight come from the same finding, so they can't contradict each other.
-pub data Mark { finding: Finding, highlight: Highlight }
+pub data Mark { finding: Finding, highlight: Highlight, depends_on_rewards: Bool = false }
 
 spec fn Mark.could_show(self, finding: Finding, pairs: [Pair]) -> Bool {
   if @highlight == :plain { finding.is_choice() } else { finding.separates_any(pairs) }
+}
+
+spec fn is_choice_at(finding: Finding, square: Square, moves_left: Int) -> Bool {
+  finding.situation.square == square
+    and finding.situation.moves_left == moves_left
+    and finding.is_choice()
+}
+
+spec fn differ_at(survey: Survey, square: Square, moves_left: Int) -> Bool {
+  any one in survey.findings {
+    is_choice_at(one, square, moves_left) and any other in survey.findings {
+      is_choice_at(other, square, moves_left)
+        and any strategy: Strategy { one.prediction.of(strategy) != other.prediction.of(strategy) }
+    }
+  }
 }
 
 // A mark for each square that can be reached.
@@ -49,6 +64,12 @@ pub fn marks(survey: Survey, pairs: [Pair]) -> Map<Square, Mark> {
           and sooner.situation.moves_left > mark.finding.situation.moves_left
       }
     }
+  }
+
+  // A square depends on the rewards collected just when some strategy's best moves aren't the same
+  // in all of its choices that have as many moves left as the one that it shows.
+  claim every square, mark in result {
+    mark.depends_on_rewards == differ_at(survey, square, mark.finding.situation.moves_left)
   }
 
   arrivals = survey.earliest(_ => true)
