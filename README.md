@@ -16,17 +16,14 @@ experimental, and has only been tried in Chromium.
    slippery floor and moves to spare, a square can be gold because of less than a millionth of a
    point, which no participant could notice. So inspect a square before you rely on it. The
    alternative is a margin within which moves count as tied.
-2. **Which arrows should a square show if it's reached equally soon with different rewards
-   collected?** Today the board shows just one of those situations, so a symmetrical maze can have
-   lopsided arrows. The inspector and the files have them all. The alternative is to mark such a
-   square.
 
 ## Using it
 
 - **Design.** Paint walls, rewards, penalties and slippery floor, and set the move limit. Arrows
-  show each strategy's best moves, and gold marks the squares that separate. Inspect a square to see
-  what every move is worth, where ≈ marks one that's short of the best by too little to show. Each
-  change is saved in the browser at once. It can be undone until you reload, or edit in another tab.
+  show each strategy's best moves, and gold marks the squares that separate. A ◆ marks a square
+  whose arrows depend on the rewards collected. Inspect a square to see what every move is worth,
+  where ≈ marks one that's short of the best by too little to show. Each change is saved in the
+  browser at once. It can be undone until you reload, or edit in another tab.
 - **Walk.** Try the maze with the arrow keys, and see which strategy your choices fit. A walk is
   forgotten when you leave its screen or change the design.
 - **Export.** Download any of the eight rotated and mirrored versions: as JSON with the predicted
@@ -77,6 +74,10 @@ Most claims are in site/src/rules. They hold for every maze and setting, in any 
   separates, or else the earliest with a move to choose, if there is one. If several are equally
   early, it may be any of them. A highlight is marked as dashed just when its square can be reached
   sooner.
+- **One situation's arrows aren't passed off as all.** Take the moves left in the situation that a
+  square shows, and every reachable situation there with just that many left and a move to choose.
+  It's proved that the square is marked for a ◆ just when some strategy's best moves aren't the same
+  in all of them. An export preview has the ◆ only where it has arrows, and a walk has none.
 - **Ties are always shown.** It's proved that a prediction has every best move and no other, as
   strategy.stet defines them, and so has each entry of the JSON and each row of the CSV. Moves are
   compared in whole numbers, so rounding can't make or break a tie. No strategy is sent into a wall,

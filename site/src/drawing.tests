@@ -29,6 +29,8 @@ fn expect_drawn(tab: BrowserTab, board: Str, maze: Maze, marks: Map<Square, Mark
   }
 
   expect tab.count(css("{board} .highlight")) == marks.count((_, mark) => mark.highlight != :plain)
+  expect squares_with(tab, ".depends", board)
+    == names_where(maze, square => marks.get(square)?.depends_on_rewards == true)
 
   var arrows = 0
   for square, mark in marks {

@@ -1,6 +1,9 @@
 // The mark on a square whose arrows aren't the same for every set of rewards collected.
-import test_tabs { BrowserTab, css, open_tab }
+import test_tabs { BoundingBox, BrowserTab, css, open_tab }
 import ./reading { arrows_on, load_example, ring_design, squares_with }
+import ./rules/examples { Example }
+import ./rules/samples { square }
+import ./rules/symmetry { Symmetry }
 
 with test_tabs
 
@@ -33,4 +36,39 @@ test "of the examples, only the orchard has marks" {
 
   load_example(tab, "The orchard")
   expect squares_with(tab, ".depends") == "b1 c1 a3 a4 d4 a5 g5 a6 c6 g6 b7 c7"
+}
+
+// A preview has arrows only on highlighted squares, which leaves out a4.
+test "each preview has the marks that go with its arrows, on the turned squares" {
+  tab = open_tab("/")
+  load_example(tab, "The orchard")
+  tab.click("Export")
+  for symmetry in Symmetry.all {
+    turned = ["b1", "c1", "a3", "d4", "a5", "g5", "a6", "c6", "g6", "b7", "c7"]
+      .map(name => symmetry.square(Example.orchard.design().maze, square(name)))
+      .sorted_by(at => (at.y, at.x))
+    expect squares_with(tab, ".depends", "#{symmetry.name}")
+      == turned.map(at => at.name()).join(" ")
+  }
+}
+
+test "a walk is in one situation, so it has no mark" {
+  tab = open_design(ring_design)
+  tab.click("Walk")
+  tab.click("Show predictions")
+  for move in ["left", "up", "up", "right"] { tab.click("Go {move}") }
+  expect arrows_on(tab, "b1") == ["→", "→", "→"] and tab.count(css(".depends")) == 0
+}
+
+fn overlap(a: BoundingBox, b: BoundingBox) -> Bool {
+  a.x < b.x + b.width and b.x < a.x + a.width and a.y < b.y + b.height and b.y < a.y + a.height
+}
+
+test "a mark covers no arrow and no token" {
+  tab = open_tab("/")
+  load_example(tab, "The orchard")
+  marks = tab.bounding_boxes(css("#maze .depends"))
+  others = tab.bounding_boxes(css("#maze :is(.arrow, .reward, .start)"))
+  expect marks.size == 12 and others.size > 100
+  expect not marks.any(mark => others.any(other => overlap(mark, other)))
 }

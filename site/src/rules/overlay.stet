@@ -1,6 +1,6 @@
 // What the board shows on each square.
 import ./grid { Square }
-import ./strategy { Pair, Strategy }
+import ./strategy { Pair, Strategy, separates_rightly }
 import ./survey { Finding, Survey }
 
 // A square may separate strategies as soon as it can be reached, or only after a detour.
@@ -20,6 +20,8 @@ spec fn is_choice_at(finding: Finding, square: Square, moves_left: Int) -> Bool 
 }
 
 spec fn differ_at(survey: Survey, square: Square, moves_left: Int) -> Bool {
+  opaque
+
   any one in survey.findings {
     is_choice_at(one, square, moves_left) and any other in survey.findings {
       is_choice_at(other, square, moves_left)
@@ -91,6 +93,10 @@ pub fn marks(survey: Survey, pairs: [Pair]) -> Map<Square, Mark> {
   }
 
   separating = survey.separating(pairs)
+  prove every _, finding in separating { finding.is_choice() } by {
+    separates_rightly(survey.design, finding.situation, finding.prediction)
+  }
+
   spec plain = marks
   for square, finding in separating {
     invariant every other: Square {
@@ -98,6 +104,7 @@ pub fn marks(survey: Survey, pairs: [Pair]) -> Map<Square, Mark> {
         marks.get(other) is some(mark)
           and identical(mark.finding, evidence)
           and mark.highlight != :plain
+          and not mark.depends_on_rewards
           and (mark.highlight == :direct)
             == (arrivals.get(other)?.situation.moves_left == evidence.situation.moves_left)
       } else {
@@ -109,5 +116,74 @@ pub fn marks(survey: Survey, pairs: [Pair]) -> Map<Square, Mark> {
     marks[square] = Mark { finding, highlight: if is_direct { :direct } else { :detour } }
   }
 
+  note_dependence(edit marks, survey)
   marks
+}
+
+fn note_dependence(edit marks: Map<Square, Mark>, survey: Survey) {
+  proved require every square, mark in marks {
+    survey.has_at(mark.finding, square) and not mark.depends_on_rewards
+  }
+
+  proved require every finding in survey.findings {
+    if finding.is_choice() and marks.get(finding.situation.square) is some(mark) {
+      mark.finding.is_choice()
+    }
+  }
+
+  claim every square: Square {
+    if (old marks).get(square) is some(before) {
+      marks.get(square) is some(mark)
+        and mark.looks_like(before)
+        and mark.depends_on_rewards == differ_at(survey, square, mark.finding.situation.moves_left)
+    } else {
+      not marks.has(square)
+    }
+  }
+
+  for at, finding in survey.findings {
+    invariant every square: Square {
+      if (old marks).get(square) is some(before) {
+        marks.get(square) is some(mark)
+          and mark.looks_like(before)
+          and mark.depends_on_rewards == any other in survey.findings[..at] { before.hides(other) }
+      } else {
+        not marks.has(square)
+      }
+    }
+
+    if edit marks.get(finding.situation.square) is some(mark) and mark.hides(finding) {
+      mark.depends_on_rewards = true
+    }
+  }
+
+  prove every square, mark in old marks {
+    (any finding in survey.findings { mark.hides(finding) })
+      == differ_at(survey, square, mark.finding.situation.moves_left)
+  } by {
+    hides_if_they_differ(survey, square, mark)
+  }
+}
+
+spec fn Mark.looks_like(self, other: Mark) -> Bool {
+  identical(@finding, other.finding) and @highlight == other.highlight
+}
+
+// The finding would put other arrows on the mark's square, with as many moves left.
+fn Mark.hides(self, finding: Finding) -> Bool {
+  finding.situation.square == @finding.situation.square
+    and finding.situation.moves_left == @finding.situation.moves_left
+    and finding.is_choice()
+    and finding.prediction != @finding.prediction
+}
+
+// It's enough to compare each choice with the one that's shown.
+proof fn hides_if_they_differ(survey: Survey, square: Square, mark: Mark) {
+  require survey.has_at(mark.finding, square)
+  require mark.finding.is_choice() or every finding in survey.findings {
+    not (finding.situation.square == square and finding.is_choice())
+  }
+
+  claim (any finding in survey.findings { mark.hides(finding) })
+    == differ_at(survey, square, mark.finding.situation.moves_left)
 }

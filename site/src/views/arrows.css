@@ -12,3 +12,4 @@
 .see-through { fill: none }
 .hatch { stroke: var(--grout); stroke-width: 3 }
 .out-of-reach { fill: url(#hatching) }
+.depends { fill: var(--foreground) }

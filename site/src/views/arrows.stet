@@ -68,8 +68,16 @@ pub view Arrows(marks: Map<Square, Mark>) {
           }
         }
       </g>
+      if mark.depends_on_rewards { <g transform="translate(37 -37)"><Depends/></g> }
     </On>
   }
+}
+
+pub const depends_label = "Depends on rewards collected"
+
+// It fits in a square's corner, which neither an arrow nor a token reaches.
+pub view Depends() {
+  <path class="depends" d="M0 -9 L9 0 L0 9 L-9 0 Z"><title>{depends_label}</title></path>
 }
 
 // Shades the squares that have no mark.

@@ -40,4 +40,8 @@ view Explanation() {
     "into. A highlighted square shows the earliest one that separates, and any other square shows "
     "its earliest choice. Inspect a square to see the rest, with a ★ on those that separate."
   </p>
+  <p>
+    "A ◆ in a square's corner means that its arrows aren't the only ones: with as many moves left, "
+    "some strategy's best moves depend on the rewards collected."
+  </p>
 }
