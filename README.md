@@ -77,7 +77,9 @@ Most claims are in site/src/rules. They hold for every maze and setting, in any 
 - **One situation's arrows aren't passed off as all.** Take the moves left in the situation that a
   square shows, and every reachable situation there with just that many left and a move to choose.
   It's proved that the square is marked for a ◆ just when some strategy's best moves aren't the same
-  in all of them. An export preview has the ◆ only where it has arrows, and a walk has none.
+  in all of them, and that solving a rotated or mirrored maze marks just the correspondingly turned
+  squares. An export preview has the ◆ only where it has arrows, and a walk has none. Those two are
+  only tested.
 - **Ties are always shown.** It's proved that a prediction has every best move and no other, as
   strategy.stet defines them, and so has each entry of the JSON and each row of the CSV. Moves are
   compared in whole numbers, so rounding can't make or break a tie. No strategy is sent into a wall,

@@ -1,7 +1,13 @@
 // What the board shows on each square.
+import ./design { Design }
 import ./grid { Square }
+import ./maze { Maze }
+import ./reach { lists_all_reachable }
 import ./strategy { Pair, Strategy, separates_rightly }
-import ./survey { Finding, Survey }
+import ./survey { Finding, Survey, findings_turn }
+import ./symmetry { Symmetry }
+
+part proofs/overlay
 
 // A square may separate strategies as soon as it can be reached, or only after a detour.
 pub type Highlight = plain | direct | detour
@@ -177,13 +183,25 @@ fn Mark.hides(self, finding: Finding) -> Bool {
     and finding.prediction != @finding.prediction
 }
 
-// It's enough to compare each choice with the one that's shown.
-proof fn hides_if_they_differ(survey: Survey, square: Square, mark: Mark) {
-  require survey.has_at(mark.finding, square)
-  require mark.finding.is_choice() or every finding in survey.findings {
-    not (finding.situation.square == square and finding.is_choice())
-  }
+// Solving a rotated or mirrored maze afresh marks just the correspondingly turned squares, even
+// where it shows another of several equally early situations.
+pub proof fn marks_turn(
+  survey: Survey,
+  symmetry: Symmetry,
+  turned: Survey,
+  pairs: [Pair],
+  square: Square,
+) {
+  require is_version(survey, symmetry, turned), survey.design.maze.has(square)
 
-  claim (any finding in survey.findings { mark.hides(finding) })
-    == differ_at(survey, square, mark.finding.situation.moves_left)
+  spec there = symmetry.square(survey.design.maze, square)
+  claim marks(turned, pairs).get(there)?.depends_on_rewards
+    == marks(survey, pairs).get(square)?.depends_on_rewards
+
+  surveys_turn(survey, symmetry, turned)
+}
+
+spec fn is_version(survey: Survey, symmetry: Symmetry, turned: Survey) -> Bool {
+  symmetry.carries(survey.design.maze, turned.design.maze)
+    and identical(turned.design, Design { ..survey.design, maze: turned.design.maze })
 }
