@@ -32,7 +32,7 @@ experimental, and has only been tried in Chromium.
 The page keeps one design, so export the JSON to keep another. It asks before an example or a file
 replaces yours, unless yours is the same as that one or as an example, settings included. Replacing
 can be undone, and keeping yours changes nothing. If the saved design can't be read, the page starts
-with the first example, and says why until a change is saved.
+with the first example, and says why until you dismiss that or a change is saved.
 
 A file opens only if its design has the `maze` and all four settings, each a whole number in its
 range: `move_limit` 1 to 20, `slip_tenths` 0 to 8, `lookahead` 1 to 6 and `loss_weight_quarters` 4

@@ -37,11 +37,6 @@ view Page() {
         view label(tab) { {tab.title} }
       </tabs.Tabs>
     </TopBar>
-    if document.is_unreadable {
-      <p class="alert warning" role="alert">
-        "The saved design couldn't be read. Your next change will be saved in its place."
-      </p>
-    }
     <main><tabs.Panel id="screens"><CurrentScreen/></tabs.Panel></main>
     if screens.shows_help { <Help on.close={screens.set_help(false)}/> }
     <dialog.ConfirmDialog/>

@@ -1,5 +1,5 @@
-import test_tabs { BrowserTab, css, open_tab, wait }
-import ./reading { load_example, paint, ring_design, squares_with }
+import test_tabs { BrowserTab, becomes_true, css, open_tab, wait }
+import ./reading { load_example, paint, point_to, ring_design, squares_with }
 
 with test_tabs
 
@@ -138,4 +138,16 @@ test "however the saved design is damaged, she's told until a new one is saved" 
   expect not tab.is_visible(unreadable)
   tab.reload()
   expect not tab.is_visible(unreadable)
+}
+
+test "the board doesn't move under the brush when that message goes" {
+  tab = open_tab("/")
+  tab.store(:local, "design", "null")
+  tab.click("Wall")
+  point_to(tab, "a3")
+  expect tab.is_visible(unreadable)
+  top = tab.bounding_box(css("#maze")).y
+  tab.pointer_down()
+  expect becomes_true(2s, () => not tab.is_visible(unreadable))
+  expect tab.bounding_box(css("#maze")).y == top
 }

@@ -2,6 +2,7 @@
 import storage
 import extra/undo
 import widgets/dialog
+import widgets/toasts
 import ../rules/design { Design }
 import ../rules/examples { Example, would_lose_work }
 
@@ -17,9 +18,16 @@ var held: Held? = none
 live is_mid_step = @held is some(current) and current.before != @design
 
 pub live design = @saved.value
-pub live is_unreadable = @saved.is_unreadable
 pub live can_undo = @is_mid_step or @history.can_undo()
 pub live can_redo = not @is_mid_step and @history.can_redo()
+
+// The toast stays until it's dismissed, or a save stops this task.
+task report_damage {
+  run while @saved.is_unreadable
+
+  message = "The saved design couldn't be read. Your next change will be saved in its place."
+  _ = await toasts.show_with_button(message, "OK", kind: :warning, duration: 0s)
+}
 
 pub fn is_held(drag: Drag) -> Bool { @held?.drag == drag }
 
