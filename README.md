@@ -10,13 +10,6 @@ experimental, and has only been tried in Chromium.
     stet prove          # proves the claims
     stet release        # writes the site to site/dist
 
-## Open questions
-
-1. **Should a tiny advantage separate strategies?** Today any difference does, however small. With
-   slippery floor and moves to spare, a square can be gold because of less than a millionth of a
-   point, which no participant could notice. So inspect a square before you rely on it. The
-   alternative is a margin within which moves count as tied.
-
 ## Using it
 
 - **Design.** Paint walls, rewards, penalties and slippery floor, and set the move limit. Arrows
@@ -25,7 +18,8 @@ experimental, and has only been tried in Chromium.
   where ≈ marks one that's short of the best by too little to show. Each change is saved in the
   browser at once. It can be undone until you reload, or edit in another tab.
 - **Walk.** Try the maze with the arrow keys, and see which strategy your choices fit. A walk is
-  forgotten when you leave its screen or change the design.
+  forgotten when you leave its screen or change the design. Undo there takes back the last edit, and
+  Step back the last move.
 - **Export.** Download any of the eight rotated and mirrored versions: as JSON with the predicted
   moves, as CSV with what each move is worth too, or as SVG pictures. **Open** reads the JSON back.
 
@@ -43,9 +37,9 @@ right. In a grid, `S` is the start, `.` floor, `#` a wall, `~` slippery floor, `
 `-3` a penalty. The CSV rounds worths to six places, so moves that aren't tied can have the same
 number. Take the best moves from the strategies' own columns, which are exact.
 
-## The model
+## The model and its limits
 
-The brief leaves these open, so check that they suit your experiment.
+These rules and limits are settled. Check that they suit your experiment.
 
 - A participant can't pass, or choose to walk into a wall. A reward pays once, and a penalty costs
   points on every visit. The trial ends with the last move or the last reward.
@@ -53,6 +47,9 @@ The brief leaves these open, so check that they suit your experiment.
 - The **full planner** maximizes expected points. Moves are free, so with some to spare it has many
   ties. The **short-sighted** one plans as if the trial ended after its lookahead. The
   **loss-averse** one plans to the end, and multiplies each penalty by its weight.
+- Any difference in worth counts, however small, and only exactly equal moves tie. With slippery
+  floor and moves to spare, a square can be gold because of less than a millionth of a point, so
+  inspect a square before you rely on it.
 - The best move depends on the *situation*: the square, the moves left and the rewards collected.
   Strategies are only compared in the same situation. A square is highlighted if it separates in any
   situation that a participant could reach, even by poor play. Its border is dashed if that takes
@@ -113,7 +110,9 @@ Most claims are in site/src/rules. They hold for every maze and setting, in any 
   whole boards, all eight previews and their captions, the inspector's worths and each download with
   what the rules give.
 - The rounded points, the routes and average scores, the counts and the chart.
-- Painting, undo, saving, walking and opening files.
+- **Opening files.** A file opens with just the settings that it states, or is refused and changes
+  nothing. That's tested with drawn designs and every kind of mistake in every field.
+- Painting, undo, saving and walking.
 
 Some things are checked as the page runs. A saved or opened design is refused unless it's a maze and
 its numbers are in range. A file has to state them all, but one that's left out of the design saved
