@@ -91,9 +91,9 @@ Most claims are in site/src/rules. They hold for every maze and setting, in any 
   other. Each gives the right square, moves left, rewards collected, best moves and separated pairs.
   The JSON also has the version's own maze and start, and just its rewards and separating squares.
 - **An example or a file never replaces your own work unless you agree.** It's proved, in
-  site/src/app.stet, that the page only puts a whole design in place of yours after a yes, or after
-  finding that nothing would be lost. What counts as lost, and that a no changes nothing, are only
-  tested. This proof relies on Stet's experimental model of a page.
+  site/src/app.stet, that `document.replace_with` is only called after a yes, or after finding that
+  nothing would be lost. That examples and files come in no other way, what counts as lost, and that
+  a no changes nothing are only tested. This proof relies on Stet's experimental model of a page.
 
 ## Where the proofs stop, and what's only tested
 
@@ -111,7 +111,7 @@ Most claims are in site/src/rules. They hold for every maze and setting, in any 
   what the rules give.
 - The rounded points, the routes and average scores, the counts and the chart.
 - **Opening files.** A file opens with just the settings that it states, or is refused and changes
-  nothing. That's tested with drawn designs and every kind of mistake in every field.
+  nothing. That's tested with drawn designs and eight kinds of mistake in each field.
 - Painting, undo, saving and walking.
 
 Some things are checked as the page runs. A saved or opened design is refused unless it's a maze and
