@@ -13,10 +13,11 @@ experimental, and has only been tried in Chromium.
 ## Using it
 
 - **Design.** Paint walls, rewards, penalties and slippery floor, and set the move limit. Arrows
-  show each strategy's best moves, and gold marks the squares that separate. A ◆ marks a square
-  whose arrows depend on the rewards collected. Inspect a square to see what every move is worth,
-  where ≈ marks one that's short of the best by too little to show. Each change is saved in the
-  browser at once. It can be undone until you reload, or edit in another tab.
+  show each strategy's best moves, and gold marks the squares that separate, each with the moves
+  left in the situation that it shows. A ◆ marks a square whose arrows depend on the rewards
+  collected. Inspect a square to see what every move is worth, where ≈ marks one that's short of the
+  best by too little to show. Each change is saved in the browser at once. It can be undone until
+  you reload, or edit in another tab.
 - **Walk.** Try the maze with the arrow keys, and see which strategy your choices fit. A walk is
   forgotten when you leave its screen or change the design. Undo there takes back the last edit, and
   Step back the last move.
@@ -36,6 +37,30 @@ In the files, a1 is the top left square, rotations are clockwise, and mirroring 
 right. In a grid, `S` is the start, `.` floor, `#` a wall, `~` slippery floor, `A+5` reward A and
 `-3` a penalty. The CSV rounds worths to six places, so moves that aren't tied can have the same
 number. Take the best moves from the strategies' own columns, which are exact.
+
+## Would a participant ever meet a separating choice?
+
+A strategy's *follower* plays from the start, picks evenly among that strategy's best moves, and
+slips as usual.
+
+- **Chances.** Each pair has one under each of its strategies: that its follower, in one trial, gets
+  into at least one situation that separates that pair. It's the nearest whole percent, with halves
+  going up. "0%" and "100%" are exact, and any other chance that would round to them reads "<1%" or
+  ">99%". While a design is being worked out, the chances read "…".
+- **Trials needed** are the fewest that make at least one such meeting 95% likely, at the pair's
+  lower chance, unrounded. That's "never" for a chance of zero, and "over 99" if 99 aren't enough.
+  Here and in rounding, falling short of an edge by a tenth of a billionth counts as reaching it.
+- **Only what strategies meet.** While this switch is on, a situation counts for a pair only if it
+  separates that pair, and a follower of one of the two can get into it, however seldom. The gold,
+  the counts of squares and the inspector's stars go by those. A gold square shows the earliest that
+  counts. Any other shows the earliest choice that a follower of any of the three can meet there, or
+  else has no arrows or ◆. Dashes, ◆, "Out of reach" and the advice on what to try still consider
+  all play, and the inspector still explains every situation.
+- **The chart** counts the gold squares for each move limit. With the switch on, it gives the lower
+  chance of the pair that's singled out, or else of full planner against short-sighted.
+
+The switch is off when the page loads, and isn't part of the design. It changes no best move, and
+nothing on the Walk or Export screens or in the files.
 
 ## The model and its limits
 
