@@ -1,6 +1,7 @@
-// The mark on a square whose arrows aren't the same for every set of rewards collected.
-import test_tabs { BoundingBox, BrowserTab, css, open_tab }
-import ./reading { arrows_on, load_example, ring_design, squares_with }
+// The marks in a square's corners: the ◆ where its arrows aren't the same for every set of rewards
+// collected, and the moves left that they're for.
+import test_tabs { BoundingBox, BrowserTab, becomes_true, css, open_tab }
+import ./reading { arrows_on, load_example, moves_shown, ring_design, squares_with }
 import ./rules/examples { Example }
 import ./rules/samples { square }
 import ./rules/symmetry { Symmetry }
@@ -71,4 +72,29 @@ test "a mark covers no arrow and no token" {
   others = tab.bounding_boxes(css("#maze :is(.arrow, .reward, .start)"))
   expect marks.size == 12 and others.size > 100
   expect not marks.any(mark => others.any(other => overlap(mark, other)))
+}
+
+test "a gold square says how many moves are left, on the Design board alone" {
+  tab = open_tab("/")
+  expect moves_shown(tab) == "d3:5 f3:3"
+  expect tab.has_text(css("[aria-label=Key] li:has(.moves-left)"), "Moves left for these arrows")
+  load_example(tab, "The orchard")
+  expect squares_with(tab, ".moves-left") == squares_with(tab, ".highlight")
+  expect moves_shown(tab).contains("d4:6 ")
+  tab.click("Export")
+  expect tab.count(css(".highlight")) == 8 * 16 and tab.count(css(".moves-left")) == 0
+  tab.click("Walk")
+  tab.click("Show predictions")
+  expect tab.count(css(".arrow")) > 0 and tab.count(css(".moves-left")) == 0
+}
+
+test "the moves left cover no arrow, ◆ or token, even with two digits" {
+  tab = open_tab("/")
+  load_example(tab, "The orchard")
+  tab.type("Move limit", "20")
+  expect becomes_true(10s, () => tab.count(css("#maze .depends")) > 0)
+  expect tab.texts(css("#maze .moves-left")).any(number => number.size == 2)
+  numbers = tab.bounding_boxes(css("#maze .moves-left"))
+  others = tab.bounding_boxes(css("#maze :is(.arrow, .depends, .reward, .start)"))
+  expect not numbers.any(number => others.any(other => overlap(number, other)))
 }

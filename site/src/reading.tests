@@ -32,6 +32,14 @@ pub fn arrows_on(tab: BrowserTab, name: Str, board: Str = "#maze") -> List<Text>
   )
 }
 
+// Each highlighted square with the moves left that it shows, as in "d3:5 f3:3".
+pub fn moves_shown(tab: BrowserTab) -> Text {
+  squares_with(tab, ".moves-left")
+    .words()
+    .map(name => "{name}:{tab.texts(css("#maze [data-square={name}] .moves-left")).join("")}")
+    .join(" ")
+}
+
 pub fn point_to(tab: BrowserTab, name: Str) {
   (x, y) = (F64(name[0] - 'a') + 0.5, F64(name[1] - '1') + 0.5)
   tab.point_at(css("#maze"), x * 100.0, y * 100.0)

@@ -13,3 +13,6 @@
 .hatch { stroke: var(--grout); stroke-width: 3 }
 .out-of-reach { fill: url(#hatching) }
 .depends { fill: var(--foreground) }
+
+.moves-left rect { fill: var(--highlight-edge) }
+.moves-left text { font-size: 19px; font-weight: 700; fill: black; text-anchor: middle; dominant-baseline: central }

@@ -80,6 +80,26 @@ pub view Depends() {
   <path class="depends" d="M0 -9 L9 0 L0 9 L-9 0 Z"><title>{depends_label}</title></path>
 }
 
+// Says which moment each highlighted square's arrows are for, in the corner across from the ◆.
+pub view MovesLeft(marks: Map<Square, Mark>) {
+  for square, mark in marks key square.name() {
+    if mark.highlight == :plain { continue }
+    <On square={square}>
+      <g transform="translate(-38 -38)"><MoveCount moves_left={mark.finding.situation.moves_left}/></g>
+    </On>
+  }
+}
+
+// Two digits are given a width, so that they stay clear of the arrows in any font.
+pub view MoveCount(moves_left: Int) {
+  <g class="moves-left">
+    <rect x="-11" y="-11" width="22" height="22" rx="5"/>
+    <text textLength={if moves_left > 9 { 19 } else { none }} lengthAdjust="spacingAndGlyphs">
+      {moves_left}
+    </text>
+  </g>
+}
+
 // Shades the squares that have no mark.
 pub view OutOfReach(maze: Maze, marks: Map<Square, Mark>) {
   <pattern

@@ -2,7 +2,7 @@
 import ../state/analysis
 import ../state/document
 import ../state/painting
-import ./arrows { Arrows, Highlights, OutOfReach }
+import ./arrows { Arrows, Highlights, MovesLeft, OutOfReach }
 import ./board { Board, direction_of, square_under }
 import ./strategies { Routes }
 import ./tiles { On, Tokens }
@@ -60,5 +60,6 @@ pub view Canvas() {
         d="M-50 -33 V-50 H-33 M33 -50 H50 V-33 M50 33 V50 H33 M-33 50 H-50 V33"
       />
     </On>
+    <MovesLeft marks={analysis.marks}/>
   </Board>
 }

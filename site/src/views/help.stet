@@ -37,8 +37,9 @@ view Explanation() {
   <p>
     "The best move also depends on the moves that are left and the rewards that have been "
     "collected, so strategies are compared in every such situation that a participant could get "
-    "into. A highlighted square shows the earliest one that separates, and any other square shows "
-    "its earliest choice. Inspect a square to see the rest, with a ★ on those that separate."
+    "into. A highlighted square shows the earliest one that separates, with its moves left in the "
+    "corner, and any other square shows its earliest choice. Inspect a square to see the rest, "
+    "with a ★ on those that separate."
   </p>
   <p>
     "A ◆ in a square's corner means that its arrows aren't the only ones: with as many moves left, "
