@@ -1,16 +1,13 @@
 // What happens to someone who follows a strategy, and picks evenly among tied moves.
-import ./choice { listed }
-import ./design { Design }
-import ./grid { Direction, Square }
+import ./follower { Step, steps_from }
+import ./grid { Square }
 import ./strategy { Strategy }
-import ./survey { Finding, Survey }
-import ./trial { Landing, Situation, certain, chance, land, opening }
+import ./survey { Survey }
+import ./trial { Situation, opening }
 
 // `route` says how often each step is taken, on average. It leaves out the steps that only use up
 // the moves, once no more rewards will come.
 pub data Forecast { score: F64, route: Map<(Square, Square), F64> }
-
-data Step { from: Situation, landing: Landing, likelihood: F64 }
 
 pub fn Forecast.new(survey: Survey, strategy: Strategy) -> Forecast {
   var likelihoods = Map<Situation, F64>(), steps = List<Step>()
@@ -27,19 +24,6 @@ pub fn Forecast.new(survey: Survey, strategy: Strategy) -> Forecast {
     score: steps.sum(step => step.likelihood * F64(step.landing.points)),
     route: route_of(steps),
   }
-}
-
-fn steps_from(design: Design, finding: Finding, strategy: Strategy, likelihood: F64) -> List<Step> {
-  (from, moves) = (finding.situation, listed(finding.prediction.of(strategy)))
-  var steps = List<Step>()
-  for way in Direction.all {
-    odds = moves.sum(move => chance(design.maze, design.slip, from.square, move, way))
-    if odds == 0 { continue }
-    share = F64(odds) / F64(certain * moves.size)
-    steps.push(Step { from, landing: land(design.maze, from, way), likelihood: likelihood * share })
-  }
-
-  steps
 }
 
 fn route_of(steps: [Step]) -> Map<(Square, Square), F64> {

@@ -1,3 +1,5 @@
+import ./design { Design }
+import ./grid { Direction }
 import ./notation { drawn }
 import ./samples { Sketch, square }
 

@@ -1,14 +1,15 @@
 // Checks surveys against a slow model. The model shares no rules with them: it has its own board,
 // from which it rubs out the rewards that it collects, and it finds for itself where it can get to.
+import big { Integer }
 import ./choice { listed }
 import ./design { Design, Lookahead, Weight }
 import ./examples { Example }
 import ./grid { Direction }
 import ./maze { Letter, Tile }
 import ./samples { Sketch, crowded_design }
-import ./strategy { Strategy }
+import ./strategy { Pair, Strategy }
 import ./survey { Survey }
-import ./trial { Slip }
+import ./trial { Situation, Slip }
 import ./notation
 
 // `slip` is in tenths, and `fear` in quarters.
@@ -125,29 +126,34 @@ pub fn Verdict.separates(self) -> List<Text> {
     .map(pair => "{pair.0}")
 }
 
-// The model's verdict on every situation that it can get into.
-pub fn verdicts(design: Design) -> Map<Place, Verdict> {
-  maze = design.maze
-  first = Walker {
-    rows: maze.rows,
-    x: maze.start.x,
-    y: maze.start.y,
+fn Walker.at_start(design: Design) -> Walker {
+  Walker {
+    rows: design.maze.rows,
+    x: design.maze.start.x,
+    y: design.maze.start.y,
     moves: design.move_limit,
     slip: design.slip,
   }
+}
 
+fn Walker.place(self, first: Walker) -> Place {
+  left = @letters()
+  Place {
+    square: "{Char('a' + u8(@x))}{@y + 1}",
+    moves_left: @moves,
+    collected: first.letters()
+      .filter(letter => not left.has(letter))
+      .map(letter => letter.name.upper_ascii())
+      .sorted(),
+  }
+}
+
+// The model's verdict on every situation that it can get into.
+pub fn verdicts(design: Design) -> Map<Place, Verdict> {
+  first = Walker.at_start(design)
   var found = Map<Place, Verdict>(), known = Map<Walker, i128>(), waiting: List<Walker> = [first]
   while waiting.pop() is some(walker) {
-    left = walker.letters()
-    place = Place {
-      square: "{Char('a' + u8(walker.x))}{walker.y + 1}",
-      moves_left: walker.moves,
-      collected: first.letters()
-        .filter(letter => not left.has(letter))
-        .map(letter => letter.name.upper_ascii())
-        .sorted(),
-    }
-
+    place = walker.place(first)
     if found.has(place) { continue }
     found[place] = Verdict {
       planner: walker.opinion(edit known),
@@ -165,15 +171,65 @@ pub fn verdicts(design: Design) -> Map<Place, Verdict> {
   found
 }
 
+// A chance, with no rounding.
+pub data Fraction { part: Integer, whole: Integer }
+
+// What comes of following one strategy: where it can lead, and the chance of meeting a situation
+// that separates each pair, in the order of their names.
+pub data Following { places: Set<Place>, chances: List<Fraction> }
+
+// Any move's chance of going any way is a whole number of these, whether 1, 2, 3 or 4 moves tie.
+const shares = 240
+
+pub fn follow(design: Design, solved: Map<Place, Verdict>, strategy: Strategy) -> Following {
+  first = Walker.at_start(design)
+  var known = Map<Place, List<Integer>>()
+  parts = first.meetings(first, solved, strategy, edit known)
+  whole = Integer.from_int(shares).pow(design.move_limit)
+  Following { places: Set.of(known.keys()), chances: parts.map(part => Fraction { part, whole }) }
+}
+
+// Each pair's chance from here on, out of `shares` to the power of the moves left.
+fn Walker.meetings(
+  self,
+  first: Walker,
+  solved: Map<Place, Verdict>,
+  strategy: Strategy,
+  edit known: Map<Place, List<Integer>>,
+) -> List<Integer> {
+  place = @place(first)
+  if known.get(place) is some(found) { return found }
+  best = solved[place].opinions()[Int(strategy)].best
+  var parts = List.filled(3, Integer.from_int(0))
+  for (move, aim_x, aim_y) in @choices() {
+    if not best.has(move) { continue }
+    for (odds, dx, dy) in @outcomes(aim_x, aim_y) {
+      for at, later in @after(dx, dy).meetings(first, solved, strategy, edit known) {
+        parts[at] = parts[at].add(later.mul_int(odds * shares / 20 / best.size))
+      }
+    }
+  }
+
+  for at, pair in Pair.all {
+    if solved[place].separates().has(pair.name) { parts[at] = Integer.from_int(shares).pow(@moves) }
+  }
+
+  known[place] = parts
+  parts
+}
+
+pub fn Place.of(design: Design, situation: Situation) -> Place {
+  Place {
+    square: situation.square.name(),
+    moves_left: situation.moves_left,
+    collected: situation.collected(design.maze).map(letter => "{letter.label}"),
+  }
+}
+
 fn expect_agreement(design: Design) {
   var expected = verdicts(design)
   for finding in Survey(design).findings {
-    place = Place {
-      square: finding.situation.square.name(),
-      moves_left: finding.situation.moves_left,
-      collected: finding.situation.collected(design.maze).map(letter => "{letter.label}"),
-    }
-
+    place = Place.of(design, finding.situation)
     expect expected.has(place)
     verdict = expected.swap_remove(place) else continue
     expect finding.prediction.separated_pairs().map(pair => "{pair.name}") == verdict.separates()
