@@ -1,4 +1,5 @@
 import test_tabs { becomes_true, css, open_tab }
+import ./reading { chances_shown }
 
 with test_tabs
 
@@ -18,7 +19,10 @@ test "a large maze shows no old predictions while it's being worked out" {
   tab.store(:local, "design", largest)
   expect tab.count(css("#maze .ice")) == 72 and tab.count(css("#maze .arrow")) == 0
   expect tab.is_visible("Working out the predictions…")
+  expect chances_shown(tab) == ["… … …", "… … …", "… … …"]
+    and tab.count(css("#maze .moves-left")) == 0
   expect becomes_true(10s, () => tab.count(css("#maze .arrow")) > 0)
+  expect becomes_true(10s, () => not chances_shown(tab).join("").contains("…"))
 }
 
 test "an earlier design can't be exported or walked in the meantime" {

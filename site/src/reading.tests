@@ -1,7 +1,7 @@
 // Helpers for page tests, which paint on the board and read back what it shows.
 import test_tabs { BrowserTab, css, role }
 import ./rules/grid { Direction }
-import ./rules/strategy { Strategy }
+import ./rules/strategy { Pair, Strategy }
 
 // The board's squares that have such an element, in reading order.
 pub fn squares_with(tab: BrowserTab, selector: Str, board: Str = "#maze") -> Text {
@@ -38,6 +38,11 @@ pub fn moves_shown(tab: BrowserTab) -> Text {
     .words()
     .map(name => "{name}:{tab.texts(css("#maze [data-square={name}] .moves-left")).join("")}")
     .join(" ")
+}
+
+// Each pair's two chances and its trials needed, as in "100% 63% 4".
+pub fn chances_shown(tab: BrowserTab) -> List<Text> {
+  Pair.all.map(pair => tab.texts(css("#chances-{pair.name} :is(.chance, .trials)")).join(" "))
 }
 
 pub fn point_to(tab: BrowserTab, name: Str) {

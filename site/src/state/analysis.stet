@@ -2,6 +2,7 @@
 import ../rules/design { Design }
 import ../rules/forecast { Forecast }
 import ../rules/grid { Square }
+import ../rules/meeting { Chances }
 import ../rules/overlay { Mark }
 import ../rules/strategy { Pair, Strategy }
 import ../rules/survey { Survey, Surveyor }
@@ -12,6 +13,9 @@ const situations_at_a_time = 800
 
 // This may be of an earlier design, while a large maze is being worked out.
 pub var latest: Frozen<Survey>? = none
+
+// These go with `latest`, for as many of the pairs as have been worked out.
+var latest_chances = List<Chances>()
 
 pub var only_pair: Pair? = none
 
@@ -33,6 +37,8 @@ pub live forecasts = if @current is some(survey) {
   List<Forecast>()
 }
 
+pub live chances = if @is_ready { @latest_chances } else { List<Chances>() }
+
 pub fn toggle_pair(pair: Pair) {
   @only_pair = if @only_pair == pair { none } else { pair }
 }
@@ -40,7 +46,19 @@ pub fn toggle_pair(pair: Pair) {
 task keep_up {
   restart on document.design
 
-  @latest = Frozen.of(await survey_in_turns(document.design))
+  survey = Frozen.of(await survey_in_turns(document.design))
+  @latest = survey
+  @latest_chances.clear()
+  for pair in Pair.all {
+    found = await chances_in_turn(survey.value, pair)
+    @latest_chances.push(found)
+  }
+}
+
+// A large maze's chances wait their turn, so that they hold up neither its arrows nor the brush.
+pub fn chances_in_turn(survey: Survey, pair: Pair) -> Chances {
+  if survey.findings.size > situations_at_a_time { await sleep(1ms) }
+  Chances(survey, pair)
 }
 
 pub fn survey_in_turns(design: Design) -> Survey {

@@ -1,8 +1,9 @@
 // Which squares separate each pair of strategies.
-import ../rules/strategy { Pair }
+import ../rules/meeting { Meeting }
+import ../rules/strategy { Pair, Strategy }
 import ../rules/survey { Survey }
 import ../state/analysis
-import ./arrows { Name }
+import ./arrows { Name, Swatch }
 
 pub view Disagreements(survey: Frozen<Survey>) {
   live total = survey.value.separating(Pair.all).size
@@ -17,9 +18,16 @@ pub view Disagreements(survey: Frozen<Survey>) {
     </h2>
     <div class="pairs" role="group" aria-label="Highlight only one pair">
       for pair in Pair.all {
-        <PairButton pair={pair} count={survey.value.separating([pair]).size}/>
+        <div class="pair">
+          <PairButton pair={pair} count={survey.value.separating([pair]).size}/>
+          <PairChances pair={pair}/>
+        </div>
       }
     </div>
+    <small class="muted">
+      "Each follower's chance of meeting a separating choice in one trial, and the trials that make "
+      "it 95% likely."
+    </small>
     if advice(survey.value) is some(words) { <p class="muted">{words}</p> }
   </section>
 }
@@ -29,6 +37,7 @@ view PairButton(pair: Pair, count: Int) {
     class="plain"
     id={pair.name}
     data-tip="Highlight only this pair"
+    data-tip-side="left"
     aria-pressed={analysis.only_pair == pair}
     on.click={analysis.toggle_pair(pair)}
   >
@@ -37,6 +46,27 @@ view PairButton(pair: Pair, count: Int) {
     <Name strategy={pair.second}/>
     <b class.found={count > 0}>{count}</b>
   </button>
+}
+
+view PairChances(pair: Pair) {
+  live chances = analysis.chances.get(Int(pair))
+
+  <p class="chances" id="chances-{pair.name}">
+    <Chance strategy={pair.first} meeting={@chances?.first}/>
+    <Chance strategy={pair.second} meeting={@chances?.second}/>
+    <span class="needed">
+      <span class="muted">"Trials: "</span>
+      <strong class="trials">{@chances.map(both => both.lower().trials_needed()) else "…"}</strong>
+    </span>
+  </p>
+}
+
+view Chance(strategy: Strategy, meeting: Meeting?) {
+  <span class="follower {strategy.name}" data-tip="{strategy.label} follower's chance in one trial">
+    <Swatch strategy={strategy}/>
+    <span class="sr-only">"{strategy.label}: "</span>
+    <strong class="chance">{meeting.map(known => known.percent()) else "…"}</strong>
+  </span>
 }
 
 // What to try next, while some pair can't be told apart.

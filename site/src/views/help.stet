@@ -45,4 +45,15 @@ view Explanation() {
     "A ◆ in a square's corner means that its arrows aren't the only ones: with as many moves left, "
     "some strategy's best moves depend on the rewards collected."
   </p>
+  <h3>"Chances and trials"</h3>
+  <p>
+    "A gold square only helps if a participant gets there. A strategy's follower plays from the "
+    "start, picks evenly among that strategy's best moves, and slips as usual. Each pair has a "
+    "chance for each of its two followers: that one trial gets her into at least one situation that "
+    "separates the pair. 0% means that she can't meet one, and 100% that she can't avoid it."
+  </p>
+  <p>
+    "The trials are the fewest that make at least one such meeting 95% likely, for the follower "
+    "with the lower chance. They say “never” if that chance is zero."
+  </p>
 }
