@@ -9,8 +9,27 @@ import ./trial { Landing, Situation, certain, chance, land, opening }
 
 pub data Step { from: Situation, landing: Landing, likelihood: F64 }
 
+// `likelihoods` has each situation that she can get into, and `steps` has the earliest first.
+pub data Follower { likelihoods: Map<Situation, F64>, steps: List<Step> }
+
+// She's followed no further than the first situation that separates `until`, if that's given.
+pub fn Follower.new(survey: Survey, strategy: Strategy, until: Pair? = none) -> Follower {
+  var likelihoods = Map<Situation, F64>(), steps = List<Step>()
+  likelihoods[opening(survey.design.maze, survey.design.move_limit)] = 1.0
+  for finding in survey.findings {
+    likelihood = likelihoods.get(finding.situation) else continue
+    if until is some(pair) and finding.prediction.separates(pair) { continue }
+    for step in steps_from(survey.design, finding, strategy, likelihood) {
+      likelihoods.get_or_insert(step.landing.situation, 0.0) += step.likelihood
+      steps.push(step)
+    }
+  }
+
+  Follower { likelihoods, steps }
+}
+
 // Shares out the likelihood of being in the finding's situation among the ways on from it.
-pub fn steps_from(
+fn steps_from(
   design: Design,
   finding: Finding,
   strategy: Strategy,
@@ -28,18 +47,21 @@ pub fn steps_from(
   steps
 }
 
-// Each situation that the follower can get into, with how likely that is. She's followed no further
-// than the first that separates the pair `until`, if there is one.
-pub fn arrivals(survey: Survey, strategy: Strategy, until: Pair? = none) -> Map<Situation, F64> {
-  var likelihoods = Map<Situation, F64>()
-  likelihoods[opening(survey.design.maze, survey.design.move_limit)] = 1.0
-  for finding in survey.findings {
-    likelihood = likelihoods.get(finding.situation) else continue
-    if until is some(pair) and finding.prediction.separates(pair) { continue }
-    for step in steps_from(survey.design, finding, strategy, likelihood) {
-      likelihoods.get_or_insert(step.landing.situation, 0.0) += step.likelihood
-    }
-  }
+// A follower for each strategy, through the whole trial.
+pub type Followers { planner: Follower, short_sighted: Follower, loss_averse: Follower }
 
-  likelihoods
+pub fn Followers.new(survey: Survey) -> Followers {
+  Followers {
+    planner: Follower(survey, :planner),
+    short_sighted: Follower(survey, :short_sighted),
+    loss_averse: Follower(survey, :loss_averse),
+  }
+}
+
+pub fn Followers.of(self, strategy: Strategy) -> read Follower {
+  match strategy {
+    :planner => @planner
+    :short_sighted => @short_sighted
+    :loss_averse => @loss_averse
+  }
 }

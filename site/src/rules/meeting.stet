@@ -1,5 +1,5 @@
 // The chance that a follower meets a choice that separates a pair, and the trials that this takes.
-import ./follower { arrivals }
+import ./follower { Follower }
 import ./strategy { Pair, Strategy }
 import ./survey { Survey }
 
@@ -7,7 +7,7 @@ import ./survey { Survey }
 pub type Meeting = impossible | possible(F64) | unavoidable
 
 pub fn Meeting.new(survey: Survey, strategy: Strategy, pair: Pair) -> Meeting {
-  likelihoods = arrivals(survey, strategy, until: pair)
+  likelihoods = Follower(survey, strategy, until: pair).likelihoods
   var likelihood = 0.0, can_meet = false, can_avoid = false
   for finding in survey.findings {
     share = likelihoods.get(finding.situation) else continue

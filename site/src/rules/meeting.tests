@@ -70,7 +70,8 @@ fn expect_as_modeled(design: Design) {
   (survey, solved) = (Survey(design), verdicts(design))
   followed = Strategy.all.map(strategy => follow(design, solved, strategy))
   for at, strategy in Strategy.all {
-    places = arrivals(survey, strategy).keys().map(situation => Place.of(design, situation))
+    places =
+      Follower(survey, strategy).likelihoods.keys().map(situation => Place.of(design, situation))
     expect Set.of(places) == followed[at].places
   }
 

@@ -1,5 +1,6 @@
 // The survey of the current design, which is kept up to date in the background.
 import ../rules/design { Design }
+import ../rules/follower { Followers }
 import ../rules/forecast { Forecast }
 import ../rules/grid { Square }
 import ../rules/meeting { Chances }
@@ -25,14 +26,16 @@ pub live pairs = Pair.all.filter(pair => @only_pair is none or @only_pair == pai
 pub live is_ready = @latest is some(survey) and survey.design == document.design
 pub live current = if @is_ready { @latest } else { none }
 
+live followers = @latest.map(survey => Frozen.of(Followers(survey.value)))
+
 pub live marks = if @current is some(survey) {
   overlay.marks(survey.value, @pairs)
 } else {
   Map<Square, Mark>()
 }
 
-pub live forecasts = if @current is some(survey) {
-  Strategy.all.map(strategy => Forecast(survey.value, strategy))
+pub live forecasts = if @is_ready and @followers is some(followers) {
+  Strategy.all.map(strategy => Forecast(followers.value.of(strategy)))
 } else {
   List<Forecast>()
 }
