@@ -3,6 +3,7 @@ import ./design { Design }
 import ./grid { Square }
 import ./maze { Maze }
 import ./reach { lists_all_reachable }
+import ./scope { Scope }
 import ./strategy { Pair, Strategy, separates_rightly }
 import ./survey { Finding, Survey, findings_turn }
 import ./symmetry { Symmetry }
@@ -13,10 +14,16 @@ part proofs/overlay
 pub type Highlight = plain | direct | detour
 
 // The arrows and the highlight come from the same finding, so they can't contradict each other.
-pub data Mark { finding: Finding, highlight: Highlight, depends_on_rewards: Bool = false }
+// A mark that has no arrows only says that its square can be reached.
+pub data Mark {
+  finding: Finding,
+  highlight: Highlight,
+  has_arrows: Bool = true,
+  depends_on_rewards: Bool = false,
+}
 
-spec fn Mark.could_show(self, finding: Finding, pairs: [Pair]) -> Bool {
-  if @highlight == :plain { finding.is_choice() } else { finding.separates_any(pairs) }
+spec fn Mark.could_show(self, finding: Finding, pairs: [Pair], scope: Scope) -> Bool {
+  if @highlight == :plain { scope.has_choice(finding) } else { scope.counts(finding, pairs) }
 }
 
 spec fn is_choice_at(finding: Finding, square: Square, moves_left: Int) -> Bool {
@@ -37,17 +44,19 @@ spec fn differ_at(survey: Survey, square: Square, moves_left: Int) -> Bool {
 }
 
 // A mark for each square that can be reached.
-pub fn marks(survey: Survey, pairs: [Pair]) -> Map<Square, Mark> {
-  // No square that separates is missed.
+pub fn marks(survey: Survey, pairs: [Pair], scope: Scope = :all_play) -> Map<Square, Mark> {
+  // No square is missed where a separating situation counts.
   claim every finding in survey.findings {
-    if finding.separates_any(pairs) {
+    if scope.counts(finding, pairs) {
       result.get(finding.situation.square) is some(mark) and mark.highlight != :plain
     }
   }
 
   // No other square is highlighted.
   claim every square, mark in result {
-    if mark.highlight != :plain { survey.is_evidence(mark.finding, square, pairs) }
+    if mark.highlight != :plain {
+      survey.is_evidence(mark.finding, square, pairs) and scope.counts(mark.finding, pairs)
+    }
   }
 
   // Just the reachable squares have marks, so just the others are drawn as out of reach, and each
@@ -55,11 +64,13 @@ pub fn marks(survey: Survey, pairs: [Pair]) -> Map<Square, Mark> {
   claim every finding in survey.findings { result.has(finding.situation.square) }
   claim every square, mark in result { survey.has_at(mark.finding, square) }
 
-  // A highlighted square shows the earliest situation that separates, and any other square the
-  // earliest that has a choice. So it's only without arrows if nobody can ever move on from it.
+  // A highlighted square shows the earliest situation that counts, and any other square the
+  // earliest choice that's in scope. It's without arrows just when there's no such choice.
+  claim every _, mark in result { mark.has_arrows == scope.has_choice(mark.finding) }
   claim every finding in survey.findings {
-    if result.get(finding.situation.square) is some(mark) and mark.could_show(finding, pairs) {
-      mark.could_show(mark.finding, pairs)
+    if result.get(finding.situation.square) is some(mark)
+        and mark.could_show(finding, pairs, scope) {
+      mark.could_show(mark.finding, pairs, scope)
         and mark.finding.situation.moves_left >= finding.situation.moves_left
     }
   }
@@ -74,32 +85,41 @@ pub fn marks(survey: Survey, pairs: [Pair]) -> Map<Square, Mark> {
     }
   }
 
-  // A square depends on the rewards collected just when some strategy's best moves aren't the same
-  // in all of its choices that have as many moves left as the one that it shows.
+  // A square's arrows depend on the rewards collected just when some strategy's best moves aren't
+  // the same in all of its choices, in scope or not, that have as many moves left as the one shown.
   claim every square, mark in result {
-    mark.depends_on_rewards == differ_at(survey, square, mark.finding.situation.moves_left)
+    mark.depends_on_rewards
+      == (mark.has_arrows and differ_at(survey, square, mark.finding.situation.moves_left))
   }
 
   arrivals = survey.earliest(_ => true)
-  choices = survey.earliest(finding => finding.is_choice())
+  choices = survey.earliest(finding => scope.has_choice(finding))
   var marks = Map<Square, Mark>()
   for square, arrival in arrivals {
     invariant every other: Square {
       if arrivals.get(other) is some(first) and not _rest.has(other) {
         identical(
           marks.get(other),
-          some(Mark { finding: choices.get(other) else first, highlight: :plain }),
+          some(Mark {
+            finding: choices.get(other) else first,
+            highlight: :plain,
+            has_arrows: choices.has(other),
+          }),
         )
       } else {
         not marks.has(other)
       }
     }
 
-    marks[square] = Mark { finding: choices.get(square) else arrival, highlight: :plain }
+    marks[square] = Mark {
+      finding: choices.get(square) else arrival,
+      highlight: :plain,
+      has_arrows: choices.has(square),
+    }
   }
 
-  separating = survey.separating(pairs)
-  prove every _, finding in separating { finding.is_choice() } by {
+  separating = scope.separating(survey, pairs)
+  prove every _, finding in separating { scope.has_choice(finding) } by {
     separates_rightly(survey.design, finding.situation, finding.prediction)
   }
 
@@ -110,6 +130,7 @@ pub fn marks(survey: Survey, pairs: [Pair]) -> Map<Square, Mark> {
         marks.get(other) is some(mark)
           and identical(mark.finding, evidence)
           and mark.highlight != :plain
+          and mark.has_arrows
           and not mark.depends_on_rewards
           and (mark.highlight == :direct)
             == (arrivals.get(other)?.situation.moves_left == evidence.situation.moves_left)
@@ -131,17 +152,14 @@ fn note_dependence(edit marks: Map<Square, Mark>, survey: Survey) {
     survey.has_at(mark.finding, square) and not mark.depends_on_rewards
   }
 
-  proved require every finding in survey.findings {
-    if finding.is_choice() and marks.get(finding.situation.square) is some(mark) {
-      mark.finding.is_choice()
-    }
-  }
+  proved require every _, mark in marks { not mark.has_arrows or mark.finding.is_choice() }
 
   claim every square: Square {
     if (old marks).get(square) is some(before) {
       marks.get(square) is some(mark)
         and mark.looks_like(before)
-        and mark.depends_on_rewards == differ_at(survey, square, mark.finding.situation.moves_left)
+        and mark.depends_on_rewards
+          == (mark.has_arrows and differ_at(survey, square, mark.finding.situation.moves_left))
     } else {
       not marks.has(square)
     }
@@ -165,19 +183,22 @@ fn note_dependence(edit marks: Map<Square, Mark>, survey: Survey) {
 
   prove every square, mark in old marks {
     (any finding in survey.findings { mark.hides(finding) })
-      == differ_at(survey, square, mark.finding.situation.moves_left)
+      == (mark.has_arrows and differ_at(survey, square, mark.finding.situation.moves_left))
   } by {
     hides_if_they_differ(survey, square, mark)
   }
 }
 
 spec fn Mark.looks_like(self, other: Mark) -> Bool {
-  identical(@finding, other.finding) and @highlight == other.highlight
+  identical(@finding, other.finding)
+    and @highlight == other.highlight
+    and @has_arrows == other.has_arrows
 }
 
 // The finding would put other arrows on the mark's square, with as many moves left.
 fn Mark.hides(self, finding: Finding) -> Bool {
-  finding.situation.square == @finding.situation.square
+  @has_arrows
+    and finding.situation.square == @finding.situation.square
     and finding.situation.moves_left == @finding.situation.moves_left
     and finding.is_choice()
     and finding.prediction != @finding.prediction

@@ -1,6 +1,7 @@
 import ./design { Design }
 import ./examples { Example }
-import ./model { Place, Verdict, verdicts }
+import ./follower { Followers }
+import ./model { Place, Verdict, follow, verdicts }
 import ./notation { drawn }
 import ./samples { crowded_design }
 import ./symmetry { Symmetry }
@@ -57,3 +58,43 @@ test "a square depends on the rewards just when the model's arrows do, in any ve
 test "so it does in each version of the orchard" {
   expect_dependence(Example.orchard.design(), Pair.all, each(Symmetry.all))
 }
+
+// Checks every mark against the model, with only what strategies meet in scope.
+fn expect_only_met(design: Design, pairs: [Pair]) {
+  (survey, solved) = (Survey(design), verdicts(design))
+  met = Strategy.all.map(strategy => follow(design, solved, strategy).places)
+  all_play = marks(survey, pairs)
+  followed = marks(survey, pairs, scope: :followed(Frozen.of(Followers(survey))))
+  expect Set.of(followed.keys().map(square => square.name()))
+    == Set.of(solved.keys().map(place => place.square))
+  for square, mark in followed {
+    here = solved.keys().filter(place => place.square == square.name())
+    counting = here.filter(
+      place => pairs.any(
+        pair => solved[place].separates().has(pair.name)
+          and (met[Int(pair.first)].has(place) or met[Int(pair.second)].has(place))
+      )
+    )
+    choices =
+      here.filter(place => solved[place].is_choice() and met.any(places => places.has(place)))
+    candidates = if counting.is_empty() { choices } else { counting }
+    place = Place.of(design, mark.finding.situation)
+
+    expect (mark.highlight == :plain) == counting.is_empty()
+    expect mark.highlight == :plain or all_play[square].highlight != :plain
+    expect mark.has_arrows == not candidates.is_empty()
+    expect not mark.has_arrows or candidates.has(place)
+    expect candidates.all(other => other.moves_left <= place.moves_left)
+    expect (mark.highlight == :detour)
+      == (not counting.is_empty() and here.any(other => other.moves_left > place.moves_left))
+    expect mark.depends_on_rewards
+      == (mark.has_arrows and model_differs(solved, square, place.moves_left))
+  }
+}
+
+test "the marks of only what strategies meet agree with the model" (seed: u32, only_pair: Pair?) {
+  pairs = Pair.all.filter(pair => only_pair is none or only_pair == pair)
+  expect_only_met(crowded_design(seed), pairs)
+}
+
+test "they agree on the examples" { expect_only_met(each(Example.all).design(), Pair.all) }

@@ -49,6 +49,7 @@ pub view Highlights(maze: Maze, marks: Map<Square, Mark>) {
 // There's an arrow for every best move, so a tie has several.
 pub view Arrows(marks: Map<Square, Mark>) {
   for square, mark in marks key square.name() {
+    if not mark.has_arrows { continue }
     <On square={square}>
       <g class.quiet={mark.highlight == :plain}>
         for strategy in Strategy.all {

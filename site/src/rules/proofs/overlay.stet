@@ -4,12 +4,10 @@ part of overlay
 // It's enough to compare each choice with the one that's shown.
 proof fn hides_if_they_differ(survey: Survey, square: Square, mark: Mark) {
   require survey.has_at(mark.finding, square)
-  require mark.finding.is_choice() or every finding in survey.findings {
-    not (finding.situation.square == square and finding.is_choice())
-  }
+  require not mark.has_arrows or mark.finding.is_choice()
 
   claim (any finding in survey.findings { mark.hides(finding) })
-    == differ_at(survey, square, mark.finding.situation.moves_left)
+    == (mark.has_arrows and differ_at(survey, square, mark.finding.situation.moves_left))
 }
 
 // Each of the one survey's findings is in the other, turned, and the other has no more.
