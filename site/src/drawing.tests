@@ -1,16 +1,18 @@
 // No claim says what a view draws, so these read whole boards back, and compare them with the
 // proved marks.
 import test_tabs { BrowserTab, css, open_tab }
-import ./reading { arrows_on, load_example, squares_with }
+import ./reading { arrows_on, load_example, only_met, paint, squares_with }
 import ./rules/choice { listed }
 import ./rules/design { Design }
 import ./rules/examples { Example }
+import ./rules/follower { Followers }
 import ./rules/grid { Square }
 import ./rules/maze { Maze }
 import ./rules/overlay { Mark }
 import ./rules/strategy { Pair, Strategy }
 import ./rules/survey { Survey }
 import ./rules/symmetry { Symmetry }
+import ./views/wording
 
 with test_tabs
 
@@ -34,6 +36,7 @@ fn expect_drawn(tab: BrowserTab, board: Str, maze: Maze, marks: Map<Square, Mark
 
   var arrows = 0
   for square, mark in marks {
+    if not mark.has_arrows { continue }
     best = Strategy.all.map(strategy => listed(mark.finding.prediction.of(strategy)))
     expect arrows_on(tab, square.name(), board)
       == best.map(moves => moves.map(move => move.arrow).join(""))
@@ -63,6 +66,36 @@ test "the board has every square's arrows and highlight, and hatches just those 
   expect_drawn(tab, "#maze", maze, marks)
   expect squares_with(tab, ".out-of-reach")
     == names_where(maze, square => maze.tile(square) != :wall and not marks.has(square))
+}
+
+test "with the switch on, the board and the inspector show the marks of what strategies meet" {
+  set_time_limit(120s)
+  (example, only_pair) = each<(Example, Pair?)>(
+    (Example.three_roads, none),
+    (Example.orchard, none),
+    (Example.toll_gate, Pair.short_sighted_vs_loss_averse),
+  )
+  tab = open_tab("/")
+  tab.click(only_met)
+  load_example(tab, example.title)
+  if only_pair is some(pair) { tab.click(css("#{pair.name}")) }
+
+  (maze, survey) = (example.design().maze, Survey(example.design()))
+  pairs = Pair.all.filter(pair => only_pair is none or only_pair == pair)
+  marks = overlay.marks(survey, pairs, scope: :followed(Frozen.of(Followers(survey))))
+  expect_drawn(tab, "#maze", maze, marks)
+  expect squares_with(tab, ".out-of-reach")
+    == names_where(maze, square => maze.tile(square) != :wall and not marks.has(square))
+  for square, mark in marks {
+    if not mark.has_arrows { continue }
+    situation = mark.finding.situation
+    paint(tab, "Inspect", [square.name()])
+    expect tab.value("Situation") == wording.situation(maze, situation)
+    expect tab.count(css("#inspector option")) == survey.choices_at(square).size
+    expect tab.has_text(css("#inspector"), "★") == (mark.highlight != :plain)
+    expect tab.texts(css("#maze [data-square={square.name()}] .moves-left")).join("")
+      == if mark.highlight == :plain { "" } else { "{situation.moves_left}" }
+  }
 }
 
 test "each preview has what solving its own maze would highlight" {

@@ -1,18 +1,12 @@
 // The marks in a square's corners: the ◆ where its arrows aren't the same for every set of rewards
 // collected, and the moves left that they're for.
-import test_tabs { BoundingBox, BrowserTab, becomes_true, css, open_tab }
-import ./reading { arrows_on, load_example, moves_shown, ring_design, squares_with }
+import test_tabs { BoundingBox, becomes_true, css, open_tab }
+import ./reading { arrows_on, load_example, moves_shown, open_design, ring_design, squares_with }
 import ./rules/examples { Example }
 import ./rules/samples { square }
 import ./rules/symmetry { Symmetry }
 
 with test_tabs
-
-fn open_design(design: Str) -> BrowserTab {
-  tab = open_tab("/")
-  tab.store(:local, "design", design)
-  tab
-}
 
 test "in the ring, the way on from b1 depends on which reward she came by" {
   tab = open_design(ring_design)

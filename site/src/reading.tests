@@ -1,5 +1,5 @@
 // Helpers for page tests, which paint on the board and read back what it shows.
-import test_tabs { BrowserTab, css, role }
+import test_tabs { BrowserTab, css, open_tab, role }
 import ./rules/grid { Direction }
 import ./rules/strategy { Pair, Strategy }
 
@@ -62,6 +62,14 @@ pub fn load_example(tab: BrowserTab, title: Str) {
   tab.click("Examples")
   tab.click(css("[role=menuitem] strong", text: title))
 }
+
+pub fn open_design(design: Str) -> BrowserTab {
+  tab = open_tab("/")
+  tab.store(:local, "design", design)
+  tab
+}
+
+pub const only_met = "Only what strategies meet"
 
 pub fn open_file(tab: BrowserTab, contents: Str) {
   tab.add_file("maze.json", "application/json", contents.bytes)

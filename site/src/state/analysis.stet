@@ -5,6 +5,7 @@ import ../rules/forecast { Forecast }
 import ../rules/grid { Square }
 import ../rules/meeting { Chances }
 import ../rules/overlay { Mark }
+import ../rules/scope { Scope }
 import ../rules/strategy { Pair, Strategy }
 import ../rules/survey { Survey, Surveyor }
 import ./document
@@ -20,6 +21,9 @@ var latest_chances = List<Chances>()
 
 pub var only_pair: Pair? = none
 
+// The switch, "Only what strategies meet".
+pub var only_met = false
+
 // The pairs whose disagreements are highlighted.
 pub live pairs = Pair.all.filter(pair => @only_pair is none or @only_pair == pair)
 
@@ -28,8 +32,15 @@ pub live current = if @is_ready { @latest } else { none }
 
 live followers = @latest.map(survey => Frozen.of(Followers(survey.value)))
 
+// Which of the situations in `latest` count.
+pub live scope: Scope = if @only_met and @followers is some(followers) {
+  :followed(followers)
+} else {
+  :all_play
+}
+
 pub live marks = if @current is some(survey) {
-  overlay.marks(survey.value, @pairs)
+  overlay.marks(survey.value, @pairs, scope: @scope)
 } else {
   Map<Square, Mark>()
 }
@@ -45,6 +56,8 @@ pub live chances = if @is_ready { @latest_chances } else { List<Chances>() }
 pub fn toggle_pair(pair: Pair) {
   @only_pair = if @only_pair == pair { none } else { pair }
 }
+
+pub fn set_only_met(is_on: Bool) { @only_met = is_on }
 
 task keep_up {
   restart on document.design

@@ -6,7 +6,7 @@ import ../state/analysis
 import ./arrows { Name, Swatch }
 
 pub view Disagreements(survey: Frozen<Survey>) {
-  live total = survey.value.separating(Pair.all).size
+  live total = analysis.scope.separating(survey.value, Pair.all).size
 
   <section class="panel" id="disagreements">
     <h2>
@@ -16,10 +16,19 @@ pub view Disagreements(survey: Frozen<Survey>) {
         else => "{@total} squares separate strategies"
       }
     </h2>
+    <label>
+      <input
+        type="checkbox"
+        role="switch"
+        checked={analysis.only_met}
+        on.change={analysis.set_only_met(checked)}
+      />
+      "Only what strategies meet"
+    </label>
     <div class="pairs" role="group" aria-label="Highlight only one pair">
       for pair in Pair.all {
         <div class="pair">
-          <PairButton pair={pair} count={survey.value.separating([pair]).size}/>
+          <PairButton pair={pair} count={analysis.scope.separating(survey.value, [pair]).size}/>
           <PairChances pair={pair}/>
         </div>
       }

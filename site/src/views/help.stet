@@ -56,4 +56,9 @@ view Explanation() {
     "The trials are the fewest that make at least one such meeting 95% likely, for the follower "
     "with the lower chance. They say “never” if that chance is zero."
   </p>
+  <p>
+    "With “Only what strategies meet” on, the gold, the counts and the stars keep only the "
+    "situations that a follower of one of the pair can get into. Other squares show the earliest "
+    "choice that any follower meets there, or no arrows if there's none."
+  </p>
 }

@@ -9,10 +9,11 @@ pub view Inspector(survey: Frozen<Survey>, square: Square) {
   live choices = survey.value.choices_at(square)
   live names = @choices.map(choice => wording.situation(survey.design.maze, choice.situation))
 
-  // Until another is picked, this is the situation that the board shows.
+  // Until another is picked, this is the situation that the board shows, if it shows one.
   var picked = ""
   live shown = @names.find(@picked)
-    else @choices.find_where(choice => choice.separates_any(analysis.pairs))
+    else @choices.find_where(choice => analysis.scope.counts(choice, analysis.pairs))
+    else @choices.find_where(choice => analysis.scope.has_choice(choice))
     else 0
 
   <section class="panel" id="inspector">
@@ -21,7 +22,7 @@ pub view Inspector(survey: Frozen<Survey>, square: Square) {
       <select aria-label="Situation" value={@names[@shown]} on.change={@picked = value}>
         for at, name in @names key name {
           <option value={name}>
-            {if @choices[at].separates_any(analysis.pairs) { "★ {name}" } else { name }}
+            {if analysis.scope.counts(@choices[at], analysis.pairs) { "★ {name}" } else { name }}
           </option>
         }
       </select>
