@@ -59,6 +59,7 @@ view Explanation() {
   <p>
     "With “Only what strategies meet” on, the gold, the counts and the stars keep only the "
     "situations that a follower of one of the pair can get into. Other squares show the earliest "
-    "choice that any follower meets there, or no arrows if there's none."
+    "choice that any follower meets there, or no arrows if there's none. The chart then gives a "
+    "pair's lower chance for each move limit. Click a pair to see its own."
   </p>
 }

@@ -18,3 +18,7 @@ button {
 .tick { height: 1rem; font-size: 0.72rem; color: var(--foreground) }
 button:hover .bar { opacity: 1 }
 [aria-pressed="true"] .bar { background: var(--foreground); opacity: 1 }
+
+/* “100%” is wider than a bar, so it reads upward. */
+.percents button { height: 7rem }
+.percents .count { writing-mode: vertical-rl; rotate: 180deg; line-height: 1 }
