@@ -1,12 +1,14 @@
 // What the board shows on each square.
 import ./design { Design }
+import ./follower { Followers, gets_into, is_surveyed }
 import ./grid { Square }
 import ./maze { Maze }
 import ./reach { lists_all_reachable }
 import ./scope { Scope }
-import ./strategy { Pair, Strategy, separates_rightly }
+import ./strategy { Pair, Strategy, separates_rightly, tells_apart }
 import ./survey { Finding, Survey, findings_turn }
 import ./symmetry { Symmetry }
+import ./trial { Situation }
 
 part proofs/overlay
 
@@ -204,6 +206,61 @@ fn Mark.hides(self, finding: Finding) -> Bool {
     and finding.prediction != @finding.prediction
 }
 
+// What the switch, "Only what strategies meet", does to the gold.
+pub proof fn gold_is_met(
+  survey: Survey,
+  pairs: [Pair],
+  followers: Frozen<Followers>,
+  square: Square,
+) {
+  require followers.value.are_of(survey.design)
+
+  spec on = marks(survey, pairs, scope: :followed(followers))
+  spec off = marks(survey, pairs)
+
+  // It never adds a gold square.
+  claim if is_gold(on, square) { is_gold(off, square) }
+
+  // It keeps just those where a situation counts.
+  claim is_gold(on, square) == any situation: Situation {
+    situation.square == square and counts(survey.design, situation, pairs)
+  }
+
+  prove every finding in survey.findings {
+    Scope.followed(followers).counts(finding, pairs)
+      == counts(survey.design, finding.situation, pairs)
+  } by {
+    separates_rightly(survey.design, finding.situation, finding.prediction)
+  }
+
+  prove every situation: Situation {
+    if counts(survey.design, situation, pairs) {
+      any finding in survey.findings { finding.situation == situation }
+    }
+  } by {
+    prove every strategy: Strategy {
+      if gets_into(survey.design, strategy, none, situation) {
+        any finding in survey.findings { finding.situation == situation }
+      }
+    } by {
+      is_surveyed(survey, strategy, none, situation)
+    }
+  }
+}
+
+spec fn is_gold(marks: Map<Square, Mark>, square: Square) -> Bool {
+  marks.get(square) is some(mark) and mark.highlight != :plain
+}
+
+// It separates one of the pairs, and a follower of one of that pair's strategies can get into it.
+spec fn counts(design: Design, situation: Situation, pairs: [Pair]) -> Bool {
+  any pair in pairs {
+    tells_apart(design, situation, pair)
+      and (gets_into(design, pair.first, none, situation)
+        or gets_into(design, pair.second, none, situation))
+  }
+}
+
 // Solving a rotated or mirrored maze afresh marks just the correspondingly turned squares, even
 // where it shows another of several equally early situations.
 pub proof fn marks_turn(
@@ -219,7 +276,26 @@ pub proof fn marks_turn(
   claim marks(turned, pairs).get(there)?.depends_on_rewards
     == marks(survey, pairs).get(square)?.depends_on_rewards
 
-  surveys_turn(survey, symmetry, turned)
+  shows_a_candidate(survey, pairs, square)
+  shows_a_candidate(turned, pairs, there)
+  prove every moves_left: Int {
+    differ_at(survey, square, moves_left) == differ_at(turned, there, moves_left)
+  } by {
+    differences_turn(survey, symmetry, turned, square, moves_left)
+  }
+
+  prove every moves_left: Int {
+    every for_gold: Bool {
+      has_candidate(survey, pairs, square, for_gold, moves_left)
+        == has_candidate(turned, pairs, there, for_gold, moves_left)
+    }
+  } by {
+    candidates_turn(survey, symmetry, turned, pairs, square, moves_left)
+  }
+
+  prove marks(turned, pairs).has(there) == marks(survey, pairs).has(square) by {
+    surveys_turn(survey, symmetry, turned)
+  }
 }
 
 spec fn is_version(survey: Survey, symmetry: Symmetry, turned: Survey) -> Bool {

@@ -1,6 +1,5 @@
 import ./design { Design }
 import ./examples { Example }
-import ./follower { Followers }
 import ./model { Place, Verdict, follow, verdicts }
 import ./notation { drawn }
 import ./samples { crowded_design }

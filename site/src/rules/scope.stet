@@ -1,5 +1,6 @@
 // Which situations count: all that can be reached, or only those that followers get into.
-import ./follower { Followers }
+import ./design { Design }
+import ./follower { Followers, gets_into }
 import ./grid { Square }
 import ./strategy { Pair, Strategy }
 import ./survey { Finding, Survey, has_one_as_early }
@@ -15,6 +16,8 @@ fn Scope.includes(self, strategy: Strategy, finding: Finding) -> Bool {
 
 // The situation separates one of the pairs, and is in scope for one of that pair's own strategies.
 pub fn Scope.counts(self, finding: Finding, pairs: [Pair]) -> Bool {
+  claim if self is :all_play { result == finding.separates_any(pairs) }
+
   pairs.any(
     pair => finding.prediction.separates(pair)
       and (@includes(pair.first, finding) or @includes(pair.second, finding))
@@ -23,6 +26,15 @@ pub fn Scope.counts(self, finding: Finding, pairs: [Pair]) -> Bool {
 
 // There's a move to choose, in a situation that's in scope for any of the three strategies.
 pub fn Scope.has_choice(self, finding: Finding) -> Bool {
+  claim if self is :all_play { result == finding.is_choice() }
+  claim every design: Design {
+    if self is :followed(followers) and followers.value.are_of(design) {
+      result
+        == (finding.is_choice()
+          and any strategy: Strategy { gets_into(design, strategy, none, finding.situation) })
+    }
+  }
+
   finding.is_choice() and Strategy.all.any(strategy => @includes(strategy, finding))
 }
 

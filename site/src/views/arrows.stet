@@ -86,7 +86,9 @@ pub view MovesLeft(marks: Map<Square, Mark>) {
   for square, mark in marks key square.name() {
     if mark.highlight == :plain { continue }
     <On square={square}>
-      <g transform="translate(-38 -38)"><MoveCount moves_left={mark.finding.situation.moves_left}/></g>
+      <g transform="translate(-38 -38)">
+        <MoveCount moves_left={mark.finding.situation.moves_left}/>
+      </g>
     </On>
   }
 }

@@ -14,7 +14,11 @@ pub view Limits() {
   live subject = Design { ..document.design, move_limit: 1 }
   live pair: Pair = analysis.only_pair else :planner_vs_short_sighted
   var bars = List<Bar>()
-  live tallest = if analysis.only_met { 1.0 } else { max(@bars.map(bar => bar.amount()).max() else 0.0, 4.0) }
+  live tallest = if analysis.only_met {
+    1.0
+  } else {
+    max(@bars.map(bar => bar.amount()).max() else 0.0, 4.0)
+  }
 
   task work_out_bars {
     restart on @subject, analysis.pairs, analysis.only_met
