@@ -63,8 +63,6 @@ pub proof fn is_surveyed(survey: Survey, strategy: Strategy, until: Pair?, to: S
     prove leads_to(survey.design, from, to)
     prove situations.has(from)
   }
-
-  prove situations.has(to)
 }
 
 // Stopping at the first separating situation only takes away what comes after one.
@@ -100,7 +98,6 @@ proof fn meets_or_avoids(design: Design, strategy: Strategy, pair: Pair, from: S
 
   stops_at_first(design, strategy, pair, from)
   if tells_apart(design, from, pair) or is_over(design.maze, from) { return }
-  prove any move: Direction { is_best(design, strategy, from, move) }
   prove every move: Direction {
     if is_best(design, strategy, from, move) {
       can_meet(design, strategy, pair) or can_avoid(design, strategy, pair)
@@ -143,8 +140,6 @@ pub proof fn survey_settles(survey: Survey, strategy: Strategy, pair: Pair) {
         gets_into(design, strategy, pair, first) and tells_apart(design, first, pair)
       }
     }
-  } by {
-    stops_at_first(design, strategy, pair, to)
   }
 
   meets_or_avoids(design, strategy, pair, opening(design.maze, design.move_limit))
