@@ -87,6 +87,7 @@ These rules and limits are settled. Check that they suit your experiment.
 ## Its rules, and what's proved
 
 Most claims are in site/src/rules. They hold for every maze and setting, in any call that returns.
+The first three rules here describe the board with the switch off.
 
 - **A square separates two strategies only when their best moves have nothing in common.** It's
   proved that a square is marked for highlighting just when that's so in some reachable situation,
@@ -102,6 +103,14 @@ Most claims are in site/src/rules. They hold for every maze and setting, in any 
   in all of them, and that solving a rotated or mirrored maze marks just the correspondingly turned
   squares. An export preview has the ◆ only where it has arrows, and a walk has none. Those two are
   only tested.
+- **A chance reads 0% just when the follower can't meet a separating choice, and 100% just when she
+  can't avoid one.** That's proved, and so is that the trials read "never" just when one of the two
+  can't meet one. Every other percentage and number of trials is only tested.
+- **The switch never adds a gold square, and never hides one where a situation counts.** That's
+  proved, and so is that no other square stays gold. It's also proved that each square shows the
+  earliest situation that it should, with that situation's best moves, or no arrows or ◆ if there's
+  none, and that dashes, ◆ and reach still go by all play. That the switch changes nothing on the
+  Walk and Export screens or in the files is only tested.
 - **Ties are always shown.** It's proved that a prediction has every best move and no other, as
   strategy.stet defines them, and so has each entry of the JSON and each row of the CSV. Moves are
   compared in whole numbers, so rounding can't make or break a tie. No strategy is sent into a wall,
@@ -126,6 +135,9 @@ Most claims are in site/src/rules. They hold for every maze and setting, in any 
   tested with cases worked by hand, and with a slow model that shares no rules with them. The two
   are compared in every reachable situation, at every lookahead: up to 11 moves in generated mazes,
   and 20 in one small maze.
+- **The chances.** The proofs take follower.stet's definition of where a follower can get to. The
+  sums are floating point. Tests compare both with the slow model, which follows each strategy in
+  exact fractions, and find the same percentages and trials.
 - **The files' spelling.** The JSON's proof stops at the values that Stet's encoder is given, and
   the CSV's covers the first eight cells of each row. The field names and headings, the text of a
   grid, the CSV's worths, that a1 is the top left, and that nothing is listed twice are only tested.
@@ -134,7 +146,7 @@ Most claims are in site/src/rules. They hold for every maze and setting, in any 
 - **The screen.** No claim covers what's drawn, or what a button passes to the rules. Tests compare
   whole boards, all eight previews and their captions, the inspector's worths and each download with
   what the rules give.
-- The rounded points, the routes and average scores, the counts and the chart.
+- The rounded points, the routes and average scores, the counts, the stars and the chart.
 - **Opening files.** A file opens with just the settings that it states, or is refused and changes
   nothing. That's tested with drawn designs and eight kinds of mistake in each field.
 - Painting, undo, saving and walking.
@@ -152,4 +164,5 @@ site/src/state has what the page remembers, and site/src/views draws it.
 
 The page uses Stet's look, data table, tabs, menus, dialog, toasts, tooltips, shortcuts, icons, file
 button and undo. It leaves out panes, since the columns need no resizing and have to stack on a
-phone, and zoomable, since the whole maze always fits and a drag on it paints.
+phone, and zoomable, since the whole maze always fits and a drag on it paints. The chances aren't in a
+data table, since each row of them belongs under its pair's button.
