@@ -22,7 +22,10 @@ experimental, and has only been tried in Chromium.
   forgotten when you leave its screen or change the design. Undo there takes back the last edit, and
   Step back the last move.
 - **Export.** Download any of the eight rotated and mirrored versions: as JSON with the predicted
-  moves, as CSV with what each move is worth too, or as SVG pictures. **Open** reads the JSON back.
+  moves, as CSV with what each move is worth too, as SVG pictures, or as a CSV of each strategy's
+  route. **Open** reads the JSON back.
+
+At 1280 by 800, each example's board, switch, chances, inspector and chart are in view together.
 
 The page keeps one design, so export the JSON to keep another. It asks before an example or a file
 replaces yours, unless yours is the same as that one or as an example, settings included. Replacing
@@ -37,6 +40,24 @@ In the files, a1 is the top left square, rotations are clockwise, and mirroring 
 right. In a grid, `S` is the start, `.` floor, `#` a wall, `~` slippery floor, `A+5` reward A and
 `-3` a penalty. The CSV rounds worths to six places, so moves that aren't tied can have the same
 number. Take the best moves from the strategies' own columns, which are exact.
+
+## Routes in writing
+
+`routes.csv` has the heading `version,strategy,route`, and for each ticked version a row for
+`planner`, `short_sighted` and `loss_averse`. Only the design and the ticked versions affect it.
+
+- **A route** is the squares that the strategy stands on, from the start, named as in that version.
+  Each step is a best move in the situation that the route has reached. No move veers, though the
+  strategy chooses knowing that one might. The route ends on the last reward that it collects, or is
+  the start alone.
+- **Where best moves tie,** the route takes the one that leads to another reward soonest, and then
+  the first of up, right, down and left in the original. So it never ends while best moves could
+  still collect a reward. Every other version has the original's route, turned.
+- **Ties are always shown,** so if any route passes a tie, the file has a fourth column, `ties`.
+  `move 1: d3 or e4; move 3: b1 or c2` gives all the squares that were equally good on those moves.
+  A route with nothing there is its strategy's only one. Otherwise it's one of several, and a
+  participant who leaves it at a tie may still be following that strategy. The other branches are in
+  the predictions.
 
 ## Would a participant ever meet a separating choice?
 
@@ -79,8 +100,8 @@ These rules and limits are settled. Check that they suit your experiment.
   Strategies are only compared in the same situation. A square is highlighted if it separates in any
   situation that a participant could reach, even by poor play. Its border is dashed if that takes
   more moves than the shortest way there.
-- Routes and average scores suppose that tied moves are picked evenly. A route leaves out the steps
-  after which no more rewards come.
+- The board's routes and the average scores suppose that tied moves are picked evenly. A route leaves
+  out the steps after which no more rewards come.
 - A maze is 3 to 9 squares each way, with up to 6 rewards and 20 moves. The very largest takes a
   second or two to work out, and the page pauses for several seconds to export all of it.
 
