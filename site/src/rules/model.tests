@@ -218,6 +218,43 @@ fn Walker.meetings(
   parts
 }
 
+// A route's next square, and all those that were as good, in the order of the moves tried.
+pub data Stride { square: Text, best: List<Text> }
+
+// Tries ever longer runs of best moves, in this order, and keeps the first to collect a reward. Then
+// it starts again from there, until none does.
+pub fn strides(
+  design: Design,
+  solved: Map<Place, Verdict>,
+  strategy: Strategy,
+  order: [Direction] = Direction.all,
+) -> List<Stride> {
+  first = Walker.at_start(design)
+  var kept = List<Stride>(), rewards_left = first.letters().size
+  var seen = Set<Walker>(), waiting = Deque<(Walker, List<Stride>)>()
+  waiting.push_back((first, []))
+  while waiting.pop_front() is some((walker, run)) {
+    if walker.letters().size < rewards_left {
+      (kept, rewards_left) = (run, walker.letters().size)
+      waiting.clear()
+      seen.clear()
+    }
+
+    best = solved[walker.place(first)].opinions()[Int(strategy)].best
+    nexts = order
+      .filter(move => best.has(move))
+      .map(move => walker.after(steps[Int(move)].1, steps[Int(move)].2))
+    squares = nexts.map(next => next.place(first).square)
+    for at, next in nexts {
+      if seen.has(next) { continue }
+      seen.add(next)
+      waiting.push_back((next, run + [Stride { square: squares[at], best: squares }]))
+    }
+  }
+
+  kept
+}
+
 pub fn Place.of(design: Design, situation: Situation) -> Place {
   Place {
     square: situation.square.name(),
