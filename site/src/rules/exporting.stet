@@ -7,10 +7,11 @@ import ./design { Design }
 import ./grid { Direction, Square }
 import ./maze { Letter, Maze }
 import ./reach { is_reachable }
+import ./route { Step }
 import ./strategy { Pair, Strategy, is_best, is_right, separates_rightly, tells_apart }
 import ./survey { Finding, Survey, findings_turn }
 import ./symmetry { Symmetry }
-import ./trial { Situation, can_move }
+import ./trial { Situation, can_move, land }
 
 part proofs/exporting
 
@@ -221,6 +222,49 @@ fn spaced(words: [Text]) -> Text {
 
 fn worth_cells(finding: Finding) -> List<Text> {
   finding.points.flat_map(worths => Direction.all.map(move => worths.at(move)?.to_fixed(6) else ""))
+}
+
+// A row for each version and strategy. A route alone would hide the ties that it passes, so if
+// there are any, they get a column.
+pub fn to_routes_csv(survey: Survey, versions: [Symmetry]) -> Text {
+  routes = Strategy.all.map(strategy => route.route(survey, strategy))
+  has_ties = routes.any(steps => steps.any(step => step.is_tie()))
+  heading: List<Text> = ["version", "strategy", "route", "ties"]
+  rows = versions.flat_map(
+    symmetry => Strategy.all.map(
+      strategy => route_cells(survey.design, symmetry, strategy, routes[Int(strategy)])
+    )
+  )
+  ([heading] + rows).map(cells => csv_line(cells[..if has_ties { 4 } else { 3 }])).join("")
+}
+
+// The original's route is turned, so that every version takes the same branch of a tie.
+fn route_cells(
+  design: Design,
+  symmetry: Symmetry,
+  strategy: Strategy,
+  steps: [Step],
+) -> List<Text> {
+  maze = symmetry.maze(design.maze)
+  turned = steps.map(step => step.turned(symmetry, design.maze))
+  squares = [maze.start.name()] + turned.map(step => name_after(maze, step.from, step.move))
+  [symmetry.name, strategy.name, spaced(squares), ties_along(maze, turned)]
+}
+
+// As in "move 1: d3 or e4; move 3: b1 or c2".
+fn ties_along(maze: Maze, steps: [Step]) -> Text {
+  var ties = List<Text>()
+  for at, step in steps {
+    if not step.is_tie() { continue }
+    squares = listed(step.best).map(move => name_after(maze, step.from, move))
+    ties.push("move {at + 1}: {squares.join(" or ")}")
+  }
+
+  ties.join("; ")
+}
+
+fn name_after(maze: Maze, from: Situation, move: Direction) -> Text {
+  land(maze, from, move).situation.square.name()
 }
 
 // The rest says what it means for a file to be true. None of it is run.

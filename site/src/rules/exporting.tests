@@ -1,6 +1,6 @@
 import ./examples { Example }
 import ./importing { design_in }
-import ./model { Place, Verdict, verdicts }
+import ./model { Place, Verdict, strides, verdicts }
 import ./notation { drawn }
 import ./samples { Sketch, crowded_design, square }
 
@@ -84,6 +84,55 @@ test "a square is listed even if it separates only one pair" {
 
   file = json.decode<JsonFile>(to_json(survey, Selection { versions: [:original] }))
   expect file.versions[0].separating_squares.has(maze.start.name())
+}
+
+fn route_lines(design: Design, versions: [Symmetry] = [:original]) -> List<Text> {
+  to_routes_csv(Survey(design), versions).lines().map(line => "{line}")
+}
+
+test "a route changes with the chance of slipping" {
+  design = Example.three_roads.design()
+  expect route_lines(Design { ..design, slip: 2 })[1..] == [
+    "original,planner,d3 e3 f3 g3 g2",
+    "original,short_sighted,d3 d4 d5",
+    "original,loss_averse,d3 e3 e2 f2 g2",
+  ]
+  expect route_lines(Design { ..design, slip: 5 })[1] == "original,planner,d3 c3 c2 c1 b1 a1"
+}
+
+test "a square that's visited again is written again, and a route ends on its last reward" {
+  design = Design { maze: drawn("A+3 S B+2\n# # -1\n# # C+5"), move_limit: 5 }
+  expect route_lines(design)[1..]
+    == Strategy.all.map(strategy => "original,{strategy.name},b1 a1 b1 c1 c2 c3")
+  expect route_lines(Design { ..design, lookahead: 1 })[2] == "original,short_sighted,b1 a1 b1 c1"
+}
+
+test "a route with no reward is the start alone" {
+  expect route_lines(Example.blank.design())[1..]
+    == Strategy.all.map(strategy => "original,{strategy.name},d3")
+}
+
+test "a tie on a route is shown, and a mirrored version takes the mirrored branch" {
+  design = Design { maze: drawn("S . .\n. . A+4\nB+1 # #"), move_limit: 3 }
+  expect route_lines(design, [:original, :mirrored]) == [
+    "version,strategy,route,ties",
+    "original,planner,a1 b1 c1 c2,move 1: b1 or a2; move 2: c1 or b2",
+    "original,short_sighted,a1 a2 b2 c2,",
+    "original,loss_averse,a1 b1 c1 c2,move 1: b1 or a2; move 2: c1 or b2",
+    "mirrored,planner,c1 b1 a1 a2,move 1: c2 or b1; move 2: b2 or a1",
+    "mirrored,short_sighted,c1 c2 b2 a2,",
+    "mirrored,loss_averse,c1 b1 a1 a2,move 1: c2 or b1; move 2: b2 or a1",
+  ]
+}
+
+test "every version has the original's routes turned, however many ties there are" {
+  design = Example.orchard.design()
+  rows = csv.rows(to_routes_csv(Survey(design), Symmetry.all), ',')[1..]
+  expect rows.size == 24 and rows.all(row => row[3] != "")
+  for at, row in rows {
+    expect words_of(row[2]) == words_of(rows[at % 3][2])
+      .map(name => Symmetry.all[at / 3].square(design.maze, square(name)).name())
+  }
 }
 
 // The rest reads the files as an experiment would, and has the model solve each version afresh.
@@ -204,6 +253,35 @@ fn expect_true_csv(design: Design, selection: Selection) {
   for name, written in rows {
     expect_rows(written, solved[name], selection.only_separating)
   }
+}
+
+fn expect_true_routes(design: Design, versions: [Symmetry]) {
+  var rows = List<(Text, Text)>()
+  for symmetry in versions {
+    turned = Design { ..design, maze: symmetry.maze(design.maze) }
+    solved = verdicts(turned)
+    for strategy in Strategy.all {
+      order = Direction.all.map(move => symmetry.direction(move))
+      var line = "{symmetry.name},{strategy.name},{turned.maze.start.name()}", ties = List<Text>()
+      for at, stride in strides(turned, solved, strategy, order) {
+        line += " {stride.square}"
+        if stride.best.size > 1 { ties.push("move {at + 1}: {stride.best.join(" or ")}") }
+      }
+
+      rows.push((line, ties.join("; ")))
+    }
+  }
+
+  if rows.all(row => row.1 == "") {
+    expect route_lines(design, versions) == ["version,strategy,route"] + rows.map(row => row.0)
+  } else {
+    expect route_lines(design, versions)
+      == ["version,strategy,route,ties"] + rows.map(row => "{row.0},{row.1}")
+  }
+}
+
+test "all eight versions' routes are what the model makes of them" (seed: u32) {
+  expect_true_routes(crowded_design(seed), Symmetry.all)
 }
 
 test "all eight versions of an example are what the model makes of them" {

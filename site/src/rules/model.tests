@@ -218,7 +218,7 @@ fn Walker.meetings(
   parts
 }
 
-// A route's next square, and all those that were as good, in the order of the moves tried.
+// A route's next square, and all those that were as good.
 pub data Stride { square: Text, best: List<Text> }
 
 // Tries ever longer runs of best moves, in this order, and keeps the first to collect a reward. Then
@@ -241,11 +241,11 @@ pub fn strides(
     }
 
     best = solved[walker.place(first)].opinions()[Int(strategy)].best
-    nexts = order
-      .filter(move => best.has(move))
-      .map(move => walker.after(steps[Int(move)].1, steps[Int(move)].2))
+    nexts = best.map(move => walker.after(steps[Int(move)].1, steps[Int(move)].2))
     squares = nexts.map(next => next.place(first).square)
-    for at, next in nexts {
+    for move in order {
+      at = best.find(move) else continue
+      next = nexts[at]
       if seen.has(next) { continue }
       seen.add(next)
       waiting.push_back((next, run + [Stride { square: squares[at], best: squares }]))

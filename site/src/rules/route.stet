@@ -2,13 +2,23 @@
 // so each step keeps all the moves that were as good.
 import ./choice { Moves, listed }
 import ./grid { Direction }
+import ./maze { Maze }
 import ./strategy { Strategy }
-import ./survey { Finding, Survey }
+import ./survey { Survey }
+import ./symmetry { Symmetry }
 import ./trial { Situation, land, opening }
 
 pub data Step { from: Situation, move: Direction, best: Moves }
 
 pub fn Step.is_tie(self) -> Bool { listed(@best).size > 1 }
+
+pub fn Step.turned(self, symmetry: Symmetry, maze: Maze) -> Step {
+  Step {
+    from: symmetry.situation(maze, @from),
+    move: symmetry.direction(@move),
+    best: symmetry.compass(@best),
+  }
+}
 
 // It ends on its last reward, and has no steps if there's none.
 pub fn route(survey: Survey, strategy: Strategy) -> List<Step> {
