@@ -1,5 +1,5 @@
-import test_tabs { css, open_tab, wait }
-import ./reading { load_example, squares_with }
+import test_tabs { BrowserTab, css, open_tab, wait }
+import ./reading { load_example, only_met, squares_with }
 import ./rules/design { Design }
 import ./rules/examples { Example }
 import ./rules/exporting { Selection }
@@ -60,7 +60,7 @@ test "each download is just what the rules write for the latest design" {
   tab.click("Undo")
   for label in tab.texts(css(".version label"))[..5] { tab.click(label) }
   if only_separating { tab.click("Only situations that separate") }
-  for label in ["Mazes (JSON)", "Predictions (CSV)", "Pictures (SVG)"] { tab.click(label) }
+  for label in tab.texts(css(".download button")) { tab.click(label) }
   wait(2s)
 
   survey = Survey(Design { ..Example.thin_ice.design(), move_limit: 20 })
@@ -70,9 +70,10 @@ test "each download is just what the rules write for the latest design" {
   }
 
   files = Map.of(tab.downloads(), file => (file.name, file.body.utf8_lossy()))
-  expect tab.downloads().size == 5
+  expect tab.downloads().size == 6
   expect files.get("mazes.json") == exporting.to_json(survey, selection)
   expect files.get("predictions.csv") == exporting.to_csv(survey, selection)
+  expect files.get("routes.csv") == exporting.to_routes_csv(survey, selection.versions)
   for symmetry in selection.versions {
     expect files.get("maze-{symmetry.name}.svg")
       == picture.to_svg(symmetry.maze(survey.design.maze))
@@ -84,6 +85,70 @@ test "there's nothing to download if no version is ticked" {
   tab.click("Export")
   for label in tab.texts(css(".version label")) { tab.click(label) }
   expect tab.is_visible("Tick at least one version.") and tab.is_disabled("Mazes (JSON)")
+  expect tab.is_disabled("Routes (CSV)")
+}
+
+fn download_routes(tab: BrowserTab) -> List<Text> {
+  before = tab.downloads().size
+  tab.click("Routes (CSV)")
+  wait(1s)
+  files = tab.downloads()
+  expect files.size == before + 1 and files[before].name == "routes.csv"
+  files[before].body.utf8_lossy().lines().map(line => "{line}")
+}
+
+test "the routes are those of the ticked versions, in the order of the previews" {
+  tab = open_tab("/")
+  tab.click("Export")
+  for label in tab.texts(css(".version label"))[1..] { tab.click(label) }
+  expect download_routes(tab) == [
+    "version,strategy,route",
+    "original,planner,d3 e3 f3 g3 g2",
+    "original,short_sighted,d3 d4 d5",
+    "original,loss_averse,d3 c3 c2 c1 b1 a1",
+  ]
+
+  for label in ["Original", "Mirrored", "Rotated 90°"] { tab.click(label) }
+  expect download_routes(tab) == [
+    "version,strategy,route",
+    "rotated_90,planner,c4 c5 c6 c7 d7",
+    "rotated_90,short_sighted,c4 b4 a4",
+    "rotated_90,loss_averse,c4 c3 d3 e3 e2 e1",
+    "mirrored,planner,d3 c3 b3 a3 a2",
+    "mirrored,short_sighted,d3 d4 d5",
+    "mirrored,loss_averse,d3 e3 e2 e1 f1 g1",
+  ]
+}
+
+test "what's shown or singled out makes no difference to the routes" {
+  tab = open_tab("/")
+  load_example(tab, "The toll gate")
+  tab.click("Export")
+  lines = download_routes(tab)
+  expect lines.size == 25 and lines[0] == "version,strategy,route"
+  expect lines[1] == "original,planner,a3 a2 a1 b1 c1 d1 e1 f1"
+  expect lines[24] == "mirrored_rotated_270,loss_averse,c1 d1 e1 e2 e3 e4 e5 e6"
+
+  tab.click("Only situations that separate")
+  tab.click("Design")
+  tab.click(only_met)
+  tab.click(css("#short_sighted_vs_loss_averse"))
+  tab.click("Show route: Full planner")
+  tab.click("Export")
+  expect download_routes(tab) == lines
+}
+
+test "the orchard's routes show the ties that the inspector does" {
+  tab = open_tab("/")
+  load_example(tab, "The orchard")
+  tab.click("Export")
+  lines = download_routes(tab)
+  expect lines[0] == "version,strategy,route,ties"
+  expect lines[1].contains(",move 1: d3 or e4 or d5;") and lines[2].contains(",move 1: d5 or c4;")
+  expect lines
+    == exporting.to_routes_csv(Survey(Example.orchard.design()), Symmetry.all)
+      .lines()
+      .map(line => "{line}")
 }
 
 test "an exported file opens again, and any other file changes nothing" {

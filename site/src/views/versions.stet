@@ -94,6 +94,13 @@ view Downloads(survey: Frozen<Survey>) {
     <Download label="Pictures (SVG)" on.press={download_pictures()}>
       "A file for each version, with no predictions, for your participants."
     </Download>
+    <Download
+      label="Routes (CSV)"
+      on.press={download("routes.csv", exporting.to_routes_csv(survey.value, @selection.versions))}
+    >
+      "Each strategy's squares if no move veers, for your answer key. If best moves tie on the way, "
+      "it takes one, and an extra column lists them all."
+    </Download>
   </section>
 }
 
