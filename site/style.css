@@ -47,6 +47,14 @@ html, body { background: light-dark(#f6f3ec, #191817) }
 /* Figures from before the last change fade, unless the new ones come almost at once. */
 .stale { opacity: 0.35; transition: opacity 0.1s 0.1s }
 
+/* On a laptop, the Design screen's figures close up, so that the chart under them stays in view. */
+@media (width > 68rem) and (max-height: 58rem) {
+  .figures { gap: 0.5rem; line-height: 1.3 }
+  .figures .panel { gap: 0.35rem; padding-block: 0.55rem; font-size: 0.82rem }
+  .figures select { height: 1.75rem; min-height: 0; padding-block: 0 }
+  .figures .compact :is(th, td) { padding-block: 0.2rem }
+}
+
 @media (max-width: 68rem) {
   .bench { grid-template-columns: 15.5rem minmax(0, 1fr) }
   .results { grid-column: 1 / -1; grid-template-columns: repeat(auto-fit, minmax(min(20rem, 100%), 1fr)); align-items: start }

@@ -1,8 +1,9 @@
 // The switch, "Only what strategies meet".
-import test_tabs { BrowserTab, css, open_tab, role, wait }
+import test_tabs { BrowserTab, becomes_true, css, open_tab, role, wait }
 import ./reading {
   arrows_on, chances_shown, load_example, moves_shown, only_met, open_design, paint, squares_with,
 }
+import ./rules/examples { Example }
 
 with test_tabs
 
@@ -104,8 +105,29 @@ test "the board, the switch and the chances are all in view at 1280 by 800" {
   tab.resize(1280, 800)
   tab.type("Height", each("3", "5", "9"))
   tab.type("Width", each("3", "9"))
-  boxes = tab.bounding_boxes(css("#maze, [role=switch], .chance, .trials"))
-  expect boxes.size == 11
+  expect_in_view(tab, "#maze, [role=switch], .chance, .trials", 11)
+}
+
+test "so are each example's table and all of its chart" {
+  set_time_limit(120s)
+  example = each(Example.all)
+  tab = open_tab("/")
+  tab.resize(1280, 800)
+  load_example(tab, example.title)
+
+  // The chart is seen with the switch off, then on, and then under its longest title.
+  for control in ["Inspect", only_met, css("#short_sighted_vs_loss_averse")] {
+    tab.click(control)
+    expect becomes_true(5s, () => tab.count(css("#limits .count")) == 20)
+    expect_in_view(tab, "h1, #maze, [role=switch], .chance, .trials, #inspector", 13)
+    if example != :blank { expect_in_view(tab, "#inspector table", 1) }  // It has no predictions.
+    expect_in_view(tab, "#limits, #limits :is(h2, .count, .bar, .tick)", 62)
+  }
+}
+
+fn expect_in_view(tab: BrowserTab, selector: Str, count: Int) {
+  boxes = tab.bounding_boxes(css(selector))
+  expect boxes.size == count
   expect boxes.all(
     box => box.x >= 0.0
       and box.y >= 0.0

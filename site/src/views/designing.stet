@@ -23,7 +23,7 @@ pub view Designing() {
       <Legend/>
       <StrategyCards/>
     </div>
-    <div class="results" class.stale={not analysis.is_ready}>
+    <div class="results figures" class.stale={not analysis.is_ready}>
       if analysis.latest is some(survey) {
         <Disagreements survey={survey}/>
         <Inspector survey={survey} square={painting.selected} key={painting.selected.name()}/>
