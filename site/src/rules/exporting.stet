@@ -7,7 +7,7 @@ import ./design { Design }
 import ./grid { Direction, Square }
 import ./maze { Letter, Maze }
 import ./reach { is_reachable }
-import ./route { Step }
+import ./route { Step, is_route }
 import ./strategy { Pair, Strategy, is_best, is_right, separates_rightly, tells_apart }
 import ./survey { Finding, Survey, findings_turn }
 import ./symmetry { Symmetry }
@@ -245,8 +245,10 @@ fn route_cells(
   strategy: Strategy,
   steps: [Step],
 ) -> List<Text> {
+  proved require is_route(design, strategy, steps)
+
   maze = symmetry.maze(design.maze)
-  turned = steps.map(step => step.turned(symmetry, design.maze))
+  turned = route.turned(design, strategy, steps, symmetry, maze)
   squares = [maze.start.name()] + turned.map(step => name_after(maze, step.from, step.move))
   [symmetry.name, strategy.name, spaced(squares), ties_along(maze, turned)]
 }

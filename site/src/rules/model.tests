@@ -221,8 +221,8 @@ fn Walker.meetings(
 // A route's next square, and all those that were as good.
 pub data Stride { square: Text, best: List<Text> }
 
-// Tries ever longer runs of best moves, in this order, and keeps the first to collect a reward. Then
-// it starts again from there, until none does.
+// Tries ever longer runs of best moves, in this order, and keeps the first to collect a reward.
+// Then it starts again from there, until none does.
 pub fn strides(
   design: Design,
   solved: Map<Place, Verdict>,

@@ -30,7 +30,7 @@ proof fn neighbors_turn(
   }
 }
 
-proof fn landings_turn(
+pub proof fn landings_turn(
   symmetry: Symmetry,
   maze: Maze,
   turned: Maze,
@@ -147,7 +147,7 @@ proof fn worths_turn(
   move_worths_turn(symmetry, design, version, design.loss_weight, from, move)
 }
 
-proof fn best_moves_turn(
+pub proof fn best_moves_turn(
   symmetry: Symmetry,
   design: Design,
   version: Design,
@@ -186,7 +186,7 @@ proof fn letters_turn(symmetry: Symmetry, maze: Maze, turned: Maze, letter: Lett
   }
 }
 
-proof fn openings_turn(symmetry: Symmetry, maze: Maze, turned: Maze, limit: MoveLimit) {
+pub proof fn openings_turn(symmetry: Symmetry, maze: Maze, turned: Maze, limit: MoveLimit) {
   require symmetry.carries(maze, turned)
   claim opening(turned, limit) == symmetry.situation(maze, opening(maze, limit))
 
