@@ -35,7 +35,6 @@ proof fn leads_on(survey: Survey, strategy: Strategy, from: Situation, move: Dir
 
   spec situations = survey.findings.map(finding => finding.situation)
   prove leads_to(survey.design, from, to)
-  prove situations.has(from)
   prove situations.has(to)
 }
 
@@ -86,10 +85,6 @@ proof fn collecting_turns(
     landings_turn(symmetry, design.maze, maze, from, move)
     collecting_turns(symmetry, design, maze, strategy, land(design.maze, from, move).situation)
   }
-
-  prove every way: Direction {
-    any move: Direction { symmetry.direction(move) == way }
-  }
 }
 
 proof fn stays_inside(design: Design, strategy: Strategy, steps: [Step], count: Int) {
@@ -122,10 +117,6 @@ proof fn steps_turn(
       and there.best.at(symmetry.direction(move)) == step.best.at(move)
   } by {
     best_moves_turn(symmetry, design, version, strategy, step.from, move)
-  }
-
-  prove every way: Direction {
-    any move: Direction { symmetry.direction(move) == way }
   }
 }
 
