@@ -34,3 +34,15 @@ test "an earlier design can't be exported or walked in the meantime" {
   tab.store(:local, "design", largest)
   expect tab.is_visible("Working out the predictions…") and not tab.is_visible(control)
 }
+
+test "a large maze's routes can be downloaded" {
+  set_time_limit(120s)
+  tab = open_tab("/")
+  tab.click("Export")
+  tab.store(:local, "design", largest)
+  expect becomes_true(10s, () => tab.is_visible("Routes (CSV)"))
+  tab.click("Routes (CSV)")
+  expect becomes_true(10s, () => tab.downloads().size == 1)
+  text = tab.downloads()[0].body.utf8_lossy()
+  expect text.lines().size == 25 and text.lines()[1].starts_with("original,planner,e5 ")
+}
