@@ -38,8 +38,8 @@ to 20. Other fields are ignored. A refused file changes nothing, and the page na
 
 In the files, a1 is the top left square, rotations are clockwise, and mirroring swaps left and
 right. In a grid, `S` is the start, `.` floor, `#` a wall, `~` slippery floor, `A+5` reward A and
-`-3` a penalty. The CSV rounds worths to six places, so moves that aren't tied can have the same
-number. Take the best moves from the strategies' own columns, which are exact.
+`-3` a penalty. The predictions CSV rounds worths to six places, so moves that aren't tied can have
+the same number. Take the best moves from the strategies' own columns, which are exact.
 
 ## Routes in writing
 
@@ -54,10 +54,10 @@ number. Take the best moves from the strategies' own columns, which are exact.
   the first of up, right, down and left in the original. So it never ends while best moves could
   still collect a reward. Every other version has the original's route, turned.
 - **Ties are always shown,** so if any route passes a tie, the file has a fourth column, `ties`.
-  `move 1: d3 or e4; move 3: b1 or c2` gives all the squares that were equally good on those moves.
-  A route with nothing there is its strategy's only one. Otherwise it's one of several, and a
-  participant who leaves it at a tie may still be following that strategy. The other branches are in
-  the predictions.
+  `move 1: d3 or e4 or d5; move 3: e2 or f3` gives all the squares that were equally good on those
+  moves. A route with nothing there is its strategy's only one. Otherwise it's one of several, and a
+  participant who leaves it at a tie may still be following that strategy. The others needn't collect
+  the same rewards, and can be traced in the predictions.
 
 ## Would a participant ever meet a separating choice?
 
@@ -133,18 +133,24 @@ The first three rules here describe the board with the switch off.
   none, and that dashes, ◆ and reach still go by all play. That the switch changes nothing on the
   Walk and Export screens or in the files is only tested.
 - **Ties are always shown.** It's proved that a prediction has every best move and no other, as
-  strategy.stet defines them, and so has each entry of the JSON and each row of the CSV. Moves are
-  compared in whole numbers, so rounding can't make or break a tie. No strategy is sent into a wall,
-  or left without a move while the trial goes on.
+  strategy.stet defines them, and so has each entry of the JSON and each row of the predictions CSV.
+  Moves are compared in whole numbers, so rounding can't make or break a tie. No strategy is sent
+  into a wall, or left without a move while the trial goes on.
 - **Rotated and mirrored versions keep the same rewards, and the turned predictions.** It's proved
   that every maze can be turned, that the start and every tile land where the version's name says,
   and that no reward is added, lost or changed. Turning the reachable situations and their
   predictions gives just what solving the turned maze would.
-- **An exported version is true of its own maze.** It's proved that the JSON and the CSV have just
-  the chosen versions, each under its own name. A version has a prediction for every reachable
-  situation with a move to choose, or only for those that separate if you ask for that, and for no
-  other. Each gives the right square, moves left, rewards collected, best moves and separated pairs.
-  The JSON also has the version's own maze and start, and just its rewards and separating squares.
+- **An exported version is true of its own maze.** It's proved that the JSON and the predictions CSV
+  have just the chosen versions, each under its own name. A version has a prediction for every
+  reachable situation with a move to choose, or only for those that separate if you ask for that,
+  and for no other. Each gives the right square, moves left, rewards collected, best moves and
+  separated pairs. The JSON also has the version's own maze and start, and just its rewards and
+  separating squares.
+- **Each step of a written route is a best move.** It's proved that a route begins on the start, and
+  that each step is best in the situation reached, in that version's own maze, and keeps every move
+  that ties with it. It's also proved that a route ends on a reward or has no steps, that best moves
+  could collect no more after it, and that a version's moves are the original's, turned. Which tied
+  move is taken, and writing the squares and the ties into `routes.csv`, are only tested.
 - **An example or a file never replaces your own work unless you agree.** It's proved, in
   site/src/app.stet, that `document.replace_with` is only called after a yes, or after finding that
   nothing would be lost. That examples and files come in no other way, what counts as lost, and that
@@ -160,14 +166,15 @@ The first three rules here describe the board with the switch off.
   sums are floating point. Tests compare both with the slow model, which follows each strategy in
   exact fractions, and find the same percentages and trials.
 - **The files' spelling.** The JSON's proof stops at the values that Stet's encoder is given, and
-  the CSV's covers the first eight cells of each row. The field names and headings, the text of a
-  grid, the CSV's worths, that a1 is the top left, and that nothing is listed twice are only tested.
-  Tests read both files back, and have the slow model solve each version afresh. The SVG pictures
-  are only tested too.
+  the predictions CSV's covers the first eight cells of each row. The field names and headings, the
+  text of a grid, the CSV's worths, that a1 is the top left, and that nothing is listed twice are
+  only tested. Tests read both files back, and have the slow model solve each version afresh.
+  `routes.csv` is compared, line for line, with the routes that the slow model finds in each
+  version. The SVG pictures are only tested too.
 - **The screen.** No claim covers what's drawn, or what a button passes to the rules. Tests compare
   whole boards, all eight previews and their captions, the inspector's worths and each download with
   what the rules give.
-- The rounded points, the routes and average scores, the counts, the stars and the chart.
+- The rounded points, the board's routes and average scores, the counts, the stars and the chart.
 - **Opening files.** A file opens with just the settings that it states, or is refused and changes
   nothing. That's tested with drawn designs and eight kinds of mistake in each field.
 - Painting, undo, saving and walking.
@@ -185,5 +192,5 @@ site/src/state has what the page remembers, and site/src/views draws it.
 
 The page uses Stet's look, data table, tabs, menus, dialog, toasts, tooltips, shortcuts, icons, file
 button and undo. It leaves out panes, since the columns need no resizing and have to stack on a
-phone, and zoomable, since the whole maze always fits and a drag on it paints. The chances aren't in a
-data table, since each row of them belongs under its pair's button.
+phone, and zoomable, since the whole maze always fits and a drag on it paints. The chances aren't in
+a data table, since each row of them belongs under its pair's button.
