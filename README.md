@@ -52,7 +52,7 @@ the same number. Take the best moves from the strategies' own columns, which are
   the start alone.
 - **Where best moves tie,** the route takes the one that leads to another reward soonest, and then
   the first of up, right, down and left in the original. So it never ends while best moves could
-  still collect a reward. Every other version has the original's route, turned.
+  still collect a reward without veering. Every other version has the original's route, turned.
 - **Ties are always shown,** so if any route passes a tie, the file has a fourth column, `ties`.
   `move 1: d3 or e4 or d5; move 3: e2 or f3` gives all the squares that were equally good on those
   moves. A route with nothing there is its strategy's only one. Otherwise it's one of several, and a
@@ -107,54 +107,53 @@ These rules and limits are settled. Check that they suit your experiment.
 
 ## Its rules, and what's proved
 
-Most claims are in site/src/rules. They hold for every maze and setting, in any call that returns.
-The first three rules here describe the board with the switch off.
+The proofs hold for every maze and setting, unless the page stops with an error. They cover what the
+page works out. What it draws from that, and what its buttons ask for, are only tested. The first
+three rules describe the board with the switch off.
 
 - **A square separates two strategies only when their best moves have nothing in common.** It's
-  proved that a square is marked for highlighting just when that's so in some reachable situation,
-  and that no reachable situation is missed or made up. Where nobody can move, nothing is separated.
-- **Each square shows its own predictions.** It's proved that just the reachable squares get a mark
-  for the board to draw, and that it's from a situation on that square. That's the earliest that
-  separates, or else the earliest with a move to choose, if there is one. If several are equally
-  early, it may be any of them. A highlight is marked as dashed just when its square can be reached
-  sooner.
-- **One situation's arrows aren't passed off as all.** Take the moves left in the situation that a
-  square shows, and every reachable situation there with just that many left and a move to choose.
-  It's proved that the square is marked for a ◆ just when some strategy's best moves aren't the same
-  in all of them, and that solving a rotated or mirrored maze marks just the correspondingly turned
-  squares. An export preview has the ◆ only where it has arrows, and a walk has none. Those two are
-  only tested.
+  proved that a square is gold just when that's so in some reachable situation, and that no reachable
+  situation is missed or made up. Where nobody can move, nothing is separated.
+- **Each square shows its own predictions.** It's proved that its arrows are for the earliest
+  situation there that separates, or else the earliest with a move to choose. If several are equally
+  early, it may be any of them. It's also proved which squares are out of reach, and that a gold
+  square is dashed just when it can be reached sooner than the situation that it shows.
+- **One situation's arrows aren't passed off as all.** It's proved that a square has a ◆ just when,
+  with the same moves left as it shows, some strategy's best moves there depend on the rewards
+  collected. A rotated or mirrored maze has its ◆ on the matching squares. That an export preview has
+  a ◆ only where it has arrows, and that a walk has none, are only tested.
 - **A chance reads 0% just when the follower can't meet a separating choice, and 100% just when she
   can't avoid one.** That's proved, and so is that the trials read "never" just when one of the two
   can't meet one. Every other percentage and number of trials is only tested.
-- **The switch never adds a gold square, and never hides one where a situation counts.** That's
-  proved, and so is that no other square stays gold. It's also proved that each square shows the
-  earliest situation that it should, with that situation's best moves, or no arrows or ◆ if there's
-  none, and that dashes, ◆ and reach still go by all play. That the switch changes nothing on the
-  Walk and Export screens or in the files is only tested.
-- **Ties are always shown.** It's proved that a prediction has every best move and no other, as
-  strategy.stet defines them, and so has each entry of the JSON and each row of the predictions CSV.
-  Moves are compared in whole numbers, so rounding can't make or break a tie. No strategy is sent
-  into a wall, or left without a move while the trial goes on.
+- **The switch never adds a gold square, and keeps just those where a situation counts.** That's
+  proved. So is that each square then shows what "Only what strategies meet" says above, and that
+  dashes, ◆ and "Out of reach" still go by all play. That the switch changes nothing on the Walk and
+  Export screens or in the files is only tested.
+- **Ties are always shown.** It's proved that a prediction has every best move and no other, and so
+  has each entry of the JSON and each row of the predictions CSV. Moves are compared in whole
+  numbers, so rounding can't make or break a tie. No strategy is sent into a wall, or left without a
+  move while the trial goes on.
 - **Rotated and mirrored versions keep the same rewards, and the turned predictions.** It's proved
   that every maze can be turned, that the start and every tile land where the version's name says,
-  and that no reward is added, lost or changed. Turning the reachable situations and their
-  predictions gives just what solving the turned maze would.
+  and that no reward is added, lost or changed. The turned predictions are just what solving the
+  turned maze would give.
 - **An exported version is true of its own maze.** It's proved that the JSON and the predictions CSV
   have just the chosen versions, each under its own name. A version has a prediction for every
   reachable situation with a move to choose, or only for those that separate if you ask for that,
   and for no other. Each gives the right square, moves left, rewards collected, best moves and
   separated pairs. The JSON also has the version's own maze and start, and just its rewards and
   separating squares.
-- **Each step of a written route is a best move.** It's proved that a route begins on the start, and
-  that each step is best in the situation reached, in that version's own maze, and keeps every move
-  that ties with it. It's also proved that a route ends on a reward or has no steps, that best moves
-  could collect no more after it, and that a version's moves are the original's, turned. Which tied
-  move is taken, and writing the squares and the ties into `routes.csv`, are only tested.
-- **An example or a file never replaces your own work unless you agree.** It's proved, in
-  site/src/app.stet, that `document.replace_with` is only called after a yes, or after finding that
-  nothing would be lost. That examples and files come in no other way, what counts as lost, and that
-  a no changes nothing are only tested. This proof relies on Stet's experimental model of a page.
+- **Each step of a written route is a best move, if no move veers.** That's proved in each version's
+  own maze. So is that a route begins on the start, notes every tie on its way, and ends on the last
+  reward that it can collect without veering. Rewards that only come by veering are left out, so a
+  strategy can score well and still have the start alone as its route. Each version's moves are
+  proved to be the original's, turned. Which tied move is taken is only tested, and so is
+  `routes.csv` itself: its rows, their names, and the squares and ties written in them.
+- **An example or a file never replaces your own work unless you agree.** It's proved that the page's
+  step for replacing a design only runs after a yes, or after a check has found nothing to lose. That
+  the check is right, that examples and files come in no other way, and that a no changes nothing are
+  only tested. The check looks at the design on the page, so edits that you've undone can be lost from
+  Redo with no question. This proof relies on Stet's experimental model of a page.
 
 ## Where the proofs stop, and what's only tested
 
@@ -171,9 +170,8 @@ The first three rules here describe the board with the switch off.
   only tested. Tests read both files back, and have the slow model solve each version afresh.
   `routes.csv` is compared, line for line, with the routes that the slow model finds in each
   version. The SVG pictures are only tested too.
-- **The screen.** No claim covers what's drawn, or what a button passes to the rules. Tests compare
-  whole boards, all eight previews and their captions, the inspector's worths and each download with
-  what the rules give.
+- **The screen.** Tests compare whole boards, all eight previews and their captions, the inspector's
+  worths and each download with what the rules give.
 - The rounded points, the board's routes and average scores, the counts, the stars and the chart.
 - **Opening files.** A file opens with just the settings that it states, or is refused and changes
   nothing. That's tested with drawn designs and eight kinds of mistake in each field.
@@ -187,8 +185,9 @@ maze with no overflow.
 
 ## The code
 
-site/src/rules has the model, with no vars or views, and its proofs/ has the longer lemmas.
-site/src/state has what the page remembers, and site/src/views draws it.
+site/src/rules has the model and its claims, with no vars or views, and its proofs/ has the longer
+lemmas. The claim about replacing a design is in site/src/app.stet. site/src/state has what the page
+remembers, and site/src/views draws it.
 
 The page uses Stet's look, data table, tabs, menus, dialog, toasts, tooltips, shortcuts, icons, file
 button and undo. It leaves out panes, since the columns need no resizing and have to stack on a
