@@ -46,3 +46,15 @@ test "a large maze's routes can be downloaded" {
   text = tab.downloads()[0].body.utf8_lossy()
   expect text.lines().size == 25 and text.lines()[1].starts_with("original,planner,e5 ")
 }
+
+// In a window this narrow, the brush's hint takes more lines than the message does.
+test "the board is in the same place while it's being worked out" {
+  set_time_limit(120s)
+  tab = open_tab("/")
+  tab.resize(200, 700)
+  tab.store(:local, "design", largest)
+  expect tab.is_visible("Working out the predictions…")
+  before = tab.bounding_box(css("#maze"))
+  expect becomes_true(10s, () => not tab.is_visible("Working out the predictions…"))
+  expect tab.bounding_box(css("#maze")) == before
+}

@@ -1,15 +1,22 @@
 // The board stays where it is under the pointer, so a brush paints only what's pointed at.
+import json
+import random
 import test_tabs { BoundingBox, BrowserTab, css, open_tab, role, wait }
-import ./reading { load_example, only_met, squares_with }
+import ./reading { load_example, only_met, open_design, squares_with }
+import ./rules/design { Design }
+import ./rules/examples { Example }
+import ./rules/grid { Direction, Square }
+import ./rules/samples { crowded_design, square }
+import ./views/toolbox { Tool }
 
 with test_tabs
 
 fn board(tab: BrowserTab) -> BoundingBox { tab.bounding_box(css("#maze")) }
 
-// Where the middle of a square is in the window, for a maze that's seven squares wide.
-fn middle_of(board: BoundingBox, name: Str) -> (F64, F64) {
-  side = board.width / 7.0
-  (board.x + (F64(name[0] - 'a') + 0.5) * side, board.y + (F64(name[1] - '1') + 0.5) * side)
+// Where the middle of a square is in the window.
+fn middle_of(board: BoundingBox, name: Str, columns: Int = 7) -> (F64, F64) {
+  side = board.width / F64(columns)
+  (board.x + (F64(square(name).x) + 0.5) * side, board.y + (F64(square(name).y) + 0.5) * side)
 }
 
 // Unlike `point_to`, this doesn't follow the board if it moves.
@@ -18,16 +25,20 @@ fn move_mouse(tab: BrowserTab, spot: (F64, F64)) {
   tab.point_at(css(".app"), spot.0 - app.x, spot.1 - app.y)
 }
 
-// There's time for the figures to be worked out at each spot.
+// The board mustn't move, either before the figures are worked out or after.
 fn drag_through(tab: BrowserTab, spots: [(F64, F64)]) {
+  before = board(tab)
   for at, spot in spots {
     move_mouse(tab, spot)
     if at == 0 { tab.pointer_down() }
+    expect board(tab) == before
     wait(100ms)
+    expect board(tab) == before
   }
 
   tab.pointer_up()
-  wait(100ms)
+  wait(300ms)
+  expect board(tab) == before
 }
 
 fn shaky_click(tab: BrowserTab, spot: (F64, F64)) {
@@ -91,4 +102,74 @@ test "inspecting a wall, and then the start, leaves the board where it was" {
     shaky_click(tab, middle_of(before, name))
     expect tab.is_visible("Square {name}") and board(tab) == before
   }
+}
+
+// Each of the page's three layouts is here.
+const windows = [(320, 1600), (390, 700), (800, 480), (1089, 560), (1366, 620), (1920, 500)]
+
+test "in any window, however it's scrolled, a stroke changes just its squares and moves nothing" {
+  set_time_limit(120s)
+  (at, is_crowded) = (each(0..windows.size), each(false, true))
+  (width, height) = windows[at]
+  var dice = random.new(2 * at + Int(is_crowded))
+  var design = if is_crowded { crowded_design(u32(at)) } else { Example.orchard.design() }
+  tab = open_design(json.encode(design))
+  tab.set_frame_rate(10)
+  tab.resize(width, height)
+  if is_crowded { tab.click(only_met) }
+
+  for tool in Tool.all {
+    tab.click(role(:button, tool.label))
+
+    // This goes as far down as it can, with some of the board still in view.
+    tab.scroll_by(css("#maze"), 0.0, 5000.0)
+    lowest = board(tab)
+    lost = F64(40 + dice.below(200)) - (lowest.y + lowest.height)
+    if lost > 0.0 { tab.scroll_by(css(".app"), 0.0, -lost) }
+
+    (box, columns) = (board(tab), design.maze.width)
+    in_view = design.maze.squares()
+      .filter(square => 0.0 < middle_of(box, square.name(), columns).1 < F64(height))
+    var pointed: List<Square> = [in_view[dice.below(in_view.size)]]
+    for _ in 0..dice.below(3) {
+      next = pointed[pointed.size - 1].toward(Direction.all[dice.below(4)]) else continue
+      if in_view.has(next) { pointed.push(next) }
+    }
+
+    drag_through(tab, pointed.map(square => middle_of(box, square.name(), columns)))
+    if tool.brush is some(brush) {
+      is_carried = brush is :reward | :start
+      for square in pointed[if is_carried { pointed.size - 1 } else { 0 }..] {
+        design.maze.paint(square, brush, 5) catch _ { continue }
+      }
+    }
+
+    expect json.decode<Design>(tab.stored(:local, "design") else "") == design
+  }
+}
+
+// The inspector is short for a wall, so the page grows after the press, and shrinks on Escape.
+test "nor does the board move if she has scrolled further since she pressed" {
+  tab = open_in_window(1366, 650, ["The orchard"])
+  drag_through(tab, [middle_of(board(tab), "b4")])
+  tab.press("p")
+  tab.pointer_down()
+  wait(100ms)
+  scroll_to_bottom(tab)
+  before = board(tab)
+  move_mouse(tab, middle_of(before, "b6"))
+  tab.press("escape")
+  wait(100ms)
+  expect tab.is_visible("This is a wall.") and board(tab) == before
+}
+
+test "nor does a click that walks, and ends the trial" {
+  tab = open_in_window(1366, 400, ["Walk", "Show predictions"])
+  scroll_to_bottom(tab)
+  for name in ["d4", "d5", "d4", "d5", "d4"] {
+    drag_through(tab, [middle_of(board(tab), name)])
+    tab.scroll_by(css("#maze"), 0.0, 5000.0)
+  }
+
+  expect tab.is_visible("You're out of moves.")
 }
