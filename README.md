@@ -27,6 +27,10 @@ experimental, and has only been tried in Chromium.
 
 At 1280 by 800, each example's board, switch, chances, inspector and chart are in view together.
 
+A click or a drag on the board doesn't move it in the window, so a brush paints only the squares that
+you point at. If the figures get shorter while you're scrolled down, the page keeps some empty room
+at its foot until you scroll up. On a touch screen, a swipe with Inspect still scrolls the page.
+
 The page keeps one design, so export the JSON to keep another. It asks before an example or a file
 replaces yours, unless yours is the same as that one or as an example, settings included. Replacing
 can be undone, and keeping yours changes nothing. If the saved design can't be read, the page starts
@@ -175,6 +179,9 @@ three rules describe the board with the switch off.
 - The rounded points, the board's routes and average scores, the counts, the stars and the chart.
 - **Opening files.** A file opens with just the settings that it states, or is refused and changes
   nothing. That's tested with drawn designs and eight kinds of mistake in each field.
+- **The board stays put.** That's tested with drawn strokes of every tool, in each of the page's
+  layouts, scrolled down. The tests' browser hides its scroll bars, so the room that's kept for one
+  was only checked by hand.
 - Painting, undo, saving and walking.
 
 Some things are checked as the page runs. A saved or opened design is refused unless it's a maze and

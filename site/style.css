@@ -20,6 +20,9 @@
 
 html, body { background: light-dark(#f6f3ec, #191817) }
 
+/* A scroll bar that came and went would move the board sideways. */
+html { scrollbar-gutter: stable }
+
 .panel {
   display: grid;
   grid-template-columns: minmax(0, 1fr);

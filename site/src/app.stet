@@ -10,6 +10,7 @@ import ./state/document
 import ./state/screens { Screen }
 import ./views/designing { Designing }
 import ./views/help { Help }
+import ./views/steady { Steady }
 import ./views/top_bar { TopBar }
 import ./views/versions { Versions }
 import ./views/walking { Walking }
@@ -37,7 +38,7 @@ view Page() {
         view label(tab) { {tab.title} }
       </tabs.Tabs>
     </TopBar>
-    <main><tabs.Panel id="screens"><CurrentScreen/></tabs.Panel></main>
+    <main><tabs.Panel id="screens"><Steady><CurrentScreen/></Steady></tabs.Panel></main>
     if screens.shows_help { <Help on.close={screens.set_help(false)}/> }
     <dialog.ConfirmDialog/>
     <toasts.ToastList/>

@@ -163,7 +163,25 @@ test "nor does the board move if she has scrolled further since she pressed" {
   expect tab.is_visible("This is a wall.") and board(tab) == before
 }
 
-test "nor does a click that walks, and ends the trial" {
+test "the room that's kept goes when she scrolls up, or changes the screen" {
+  tab = open_in_window(1366, 650, ["The orchard"])
+  scroll_to_bottom(tab)
+  shaky_click(tab, middle_of(board(tab), "b2"))
+  expect spare_room(tab) > 0.0
+  if each(false, true) {
+    tab.scroll_by(css("#maze"), 0.0, -5000.0)
+  } else {
+    for key in ["g", "w"] { tab.press(key) }
+  }
+
+  expect spare_room(tab) == 0.0
+}
+
+fn spare_room(tab: BrowserTab) -> F64 {
+  tab.bounding_box(css("#steady")).height - tab.bounding_box(css(".bench")).height
+}
+
+test "a click on the Walk screen's board doesn't move it, even as the trial ends" {
   tab = open_in_window(1366, 400, ["Walk", "Show predictions"])
   scroll_to_bottom(tab)
   for name in ["d4", "d5", "d4", "d5", "d4"] {

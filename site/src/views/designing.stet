@@ -14,11 +14,10 @@ pub view Designing() {
   <div class="bench">
     <div class="controls"><Toolbox/><Settings/></div>
     <div class="stage">
-      if analysis.is_ready {
-        <ToolHint/>
-      } else {
-        <p class="hint">"Working out the predictions…"</p>
-      }
+      <p class="hint" class.working={not analysis.is_ready}>
+        <span class="usual"><ToolHint/></span>
+        if not analysis.is_ready { <span class="instead">"Working out the predictions…"</span> }
+      </p>
       <Canvas/>
       <Legend/>
       <StrategyCards/>

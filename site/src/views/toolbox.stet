@@ -55,6 +55,6 @@ pub view Toolbox() {
 
 pub view ToolHint() {
   for tool in Tool.all {
-    if tool.brush == painting.brush { <p class="hint">{tool.hint}</p> }
+    if tool.brush == painting.brush { {tool.hint} }
   }
 }
