@@ -1,5 +1,6 @@
 // Key presses on a slider act as one drag.
 import json
+import random
 import test_tabs { BrowserTab, css, open_tab }
 import ./reading { squares_with }
 import ./rules/design { Design }
@@ -51,4 +52,166 @@ test "they end when the slider loses the focus" {
   expect squares_with(tab, ".reward") == "a1 d5"
   tab.click("Undo")
   expect squares_with(tab, ".reward") == "a1 g2 d5"
+}
+
+table Slider  | label: Str           | least: Int | most: Int {
+  width       | "Width"              | 3          | 9
+  height      | "Height"             | 3          | 9
+  move_limit  | "Move limit"         | 1          | 20
+  slip        | "Chance of slipping" | 0          | 8
+  lookahead   | "Short sight"        | 1          | 6
+  loss_weight | "Weight of a loss"   | 4          | 20
+}
+
+// What the page should have. `before_keys` is the design that the run of keys began with.
+data Model {
+  design: Design = three_roads,
+  before_keys: Design = three_roads,
+  past: List<Design> = [],
+  future: List<Design> = [],
+}
+
+fn Model.end_keys(edit self) {
+  if @design != @before_keys {
+    @past.push(@before_keys)
+    @future.clear()
+  }
+
+  @before_keys = @design
+}
+
+fn Model.can_undo(self) -> Bool { @design != @before_keys or not @past.is_empty() }
+
+fn Model.can_redo(self) -> Bool { @design == @before_keys and not @future.is_empty() }
+
+fn Model.press(edit self, slider: Slider, key: Str) {
+  now = @design
+  var numbers = [
+    now.maze.width,
+    now.maze.height,
+    now.move_limit,
+    now.slip,
+    now.lookahead,
+    now.loss_weight,
+  ].map(number => Int(number))
+  numbers[Int(slider)] = match key {
+    "home" => slider.least
+    "end" => slider.most
+    "left" | "down" => max(numbers[Int(slider)] - 1, slider.least)
+    else => min(numbers[Int(slider)] + 1, slider.most)
+  }
+
+  @design = Design {
+    maze: @before_keys.maze.resized(numbers[0], numbers[1]),
+    move_limit: numbers[2],
+    slip: numbers[3],
+    lookahead: numbers[4],
+    loss_weight: numbers[5],
+  }
+}
+
+type Interruption = other_slider | other_screen | brush | undo | redo | other_tab
+
+fn interrupt(tab: BrowserTab, edit model: Model, interruption: Interruption) {
+  match interruption {
+    :other_slider => {
+      tab.press("tab")
+      model.end_keys()
+    }
+    :other_screen => {
+      for key in ["g", "e", "g", "d"] { tab.press(key) }
+      model.end_keys()
+    }
+    :brush => tab.press("w")
+    :undo => {
+      tab.press("ctrl+z")
+      if not model.can_undo() { return }
+      model.end_keys()
+      model.future.push(model.design)
+      model.design = model.past.pop() else panic("there's a step to undo")
+      model.before_keys = model.design
+    }
+    :redo => {
+      tab.press("ctrl+shift+z")
+      if not model.can_redo() { return }
+      model.past.push(model.design)
+      model.design = model.future.pop() else panic("there's a step to redo")
+      model.before_keys = model.design
+    }
+    :other_tab => {
+      design = Design { ..three_roads, slip: (model.design.slip + 1) % 9 }
+      tab.store(:local, "design", json.encode(design))
+      model = Model { design, before_keys: design }
+    }
+  }
+}
+
+test "whatever comes between the keys, the design and its history are those of one drag for each run" {
+  set_time_limit(120s)
+  (slider, seed) = (each(Slider.all), each(0..2))
+  var dice = random.new(2 * Int(slider) + seed), model = Model {}
+  var interruptions = Interruption.all[..] + Interruption.all
+  dice.shuffle(edit interruptions)
+  keys = ["left", "left", "down", "right", "right", "up", "home", "end"]
+  tab = open_tab("/")
+  for interruption in interruptions {
+    for _ in 0..=dice.below(3) {
+      key = keys[dice.below(keys.size)]
+      press_keys(tab, slider.label, key)
+      model.press(slider, key)
+      expect_shown(tab, model)
+    }
+
+    interrupt(tab, edit model, interruption)
+    expect_shown(tab, model)
+  }
+}
+
+fn expect_shown(tab: BrowserTab, model: Model) {
+  expect saved(tab) == model.design
+  expect tab.is_enabled("Undo") == model.can_undo() and tab.is_enabled("Redo") == model.can_redo()
+}
+
+// Drags Width to each of these parts of its length.
+fn drag_width(tab: BrowserTab, parts: [F64]) {
+  box = tab.bounding_box("Width")
+  for at, part in parts {
+    tab.point_at("Width", box.width * part, box.height / 2.0)
+    if at == 0 { tab.pointer_down() }
+  }
+
+  tab.pointer_up()
+}
+
+test "a drag that follows the keys is a step of its own, and so are the keys that follow it" {
+  tab = open_tab("/")
+  press_keys(tab, "Width", "left")
+  drag_width(tab, [0.98])
+  expect tab.value("Width") == "9" and squares_with(tab, ".reward") == "a1 d5"
+  press_keys(tab, "Width", "left left")
+  for width in ["9", "6", "7"] {
+    tab.click("Undo")
+    expect tab.value("Width") == width
+  }
+
+  expect saved(tab) == three_roads and tab.is_disabled("Undo")
+}
+
+test "a click on the slider that changes nothing doesn't end the keys' run" {
+  tab = open_tab("/")
+  press_keys(tab, "Width", "left")
+  drag_width(tab, [0.5])
+  press_keys(tab, "Width", "right")
+  expect saved(tab) == three_roads and tab.is_disabled("Undo")
+}
+
+test "a key that doesn't move the slider doesn't split a drag" {
+  tab = open_tab("/")
+  box = tab.bounding_box("Width")
+  tab.point_at("Width", 2.0, box.height / 2.0)
+  tab.pointer_down()
+  tab.press(each("shift", "ctrl+shift+z"))
+  tab.point_at("Width", box.width * 0.65, box.height / 2.0)
+  tab.pointer_up()
+  expect saved(tab) == three_roads and tab.is_disabled("Undo")
 }
