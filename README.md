@@ -16,8 +16,8 @@ experimental, and has only been tried in Chromium.
   show each strategy's best moves, and gold marks the squares that separate, each with the moves
   left in the situation that it shows. A ◆ marks a square whose arrows depend on the rewards
   collected. Inspect a square to see what every move is worth, where ≈ marks one that's short of the
-  best by too little to show. Each change is saved in the browser at once. It can be undone until
-  you reload, or edit in another tab.
+  best by too little to show. Each change is saved in the browser at once. The last 1,000 steps
+  can be undone, until you reload or edit in another tab.
 - **Walk.** Try the maze with the arrow keys, and see which strategy your choices fit. A walk is
   forgotten when you leave its screen or change the design. Undo there takes back the last edit, and
   Step back the last move.
@@ -30,6 +30,10 @@ At 1280 by 800, each example's board, switch, chances, inspector and chart are i
 A click or a drag on the board doesn't move it in the window, so a brush paints only the squares that
 you point at. If the figures get shorter while you're scrolled down, the page keeps some empty room
 at its foot until you scroll up. On a touch screen, a swipe with Inspect still scrolls the page.
+
+A drag of a slider is one step to undo, and until it ends, the squares that Width or Height cut off
+come back, and so does the start. Key presses on one slider act as one drag, which lasts until that
+slider loses the focus or something else changes the design, as the mouse on that slider can.
 
 The page keeps one design, so export the JSON to keep another. It asks before an example or a file
 replaces yours, unless yours is the same as that one or as an example, settings included. Replacing
@@ -182,6 +186,8 @@ three rules describe the board with the switch off.
 - **The board stays put.** That's tested with drawn strokes of every tool, in each of the page's
   layouts, scrolled down. The tests' browser hides its scroll bars, so the room that's kept for one
   was only checked by hand.
+- **Keys on a slider.** Drawn runs of keys on each slider, with interruptions, are compared with a
+  model of the design and its history.
 - Painting, undo, saving and walking.
 
 Some things are checked as the page runs. A saved or opened design is refused unless it's a maze and

@@ -9,9 +9,10 @@ import ../rules/examples { Example, would_lose_work }
 live saved = storage.slot("design", Example.three_roads.design(), on.outside_change: forget())
 var history = undo.History<Design>.new()
 
-// A drag of a brush, or of the slider that has this name. Its end may never be heard, so each
-// change is saved at once, and ending the drag only makes them one step to undo.
-pub type Drag = stroke | slider(Text)
+// A drag of a brush or of the slider that has this name, or a run of keys on that slider. Its end
+// may never be heard, so each change is saved at once, and ending the drag only makes them one step
+// to undo.
+pub type Drag = stroke | slider(Text) | keys(Text)
 data Held { drag: Drag, before: Design }
 
 var held: Held? = none
@@ -89,6 +90,8 @@ pub fn step_back() {
 }
 
 pub fn step_forward() {
+  // The shortcut comes here even while the button is disabled, and mustn't end a drag then.
+  if not @can_redo { return }
   end_step()
   var restored = copy @design
   if @history.redo(edit restored) { save(restored) }

@@ -62,10 +62,15 @@ view Slider(setting: Setting) {
   live current = setting.value_in(document.design)
   live drag = document.Drag.slider(setting.name)
 
-  // This starts from the design before the drag, so squares that are cut off come back while the
-  // slider is held.
+  // A browser sends a change for every key, so that can't end a run of them. The run is finished
+  // when the focus returns, since a slider that goes with its screen never hears the focus leave.
+  live keys = document.Drag.keys(setting.name)
+  var is_keyed = false
+
+  // This starts from the design before the drag or the keys, so squares that are cut off come back.
   fn slide_to(value: Int) {
-    document.adjust(@drag, design => setting.set_in(edit design, value))
+    held = if @is_keyed { @keys } else { @drag }
+    document.adjust(held, design => setting.set_in(edit design, value))
   }
 
   <div class="slider">
@@ -78,8 +83,15 @@ view Slider(setting: Setting) {
       max={setting.most}
       value={@current}
       aria-valuetext={setting.describe(@current)}
+      on.pointerdown={@is_keyed = false}
+      on.keydown={if moves_a_slider(event.key) { @is_keyed = true }}
       on.input={slide_to(value)}
       on.change={document.finish(@drag)}
+      on.focus={document.finish(@keys)}
     />
   </div>
+}
+
+fn moves_a_slider(key: Str) -> Bool {
+  key.starts_with("Arrow") or key is "Home" | "End" | "PageUp" | "PageDown"
 }
