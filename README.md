@@ -44,6 +44,11 @@ A file opens only if its design has the `maze` and all four settings, each a who
 range: `move_limit` 1 to 20, `slip_tenths` 0 to 8, `lookahead` 1 to 6 and `loss_weight_quarters` 4
 to 20. Other fields are ignored. A refused file changes nothing, and the page names one mistake.
 
+With "Only situations that separate" ticked, `mazes.json` and `predictions.csv` leave out the other
+situations, and are named `mazes-separating.json` and `predictions-separating.csv`. Every JSON says
+which kind it is in `only_separating`, beside `design`. Open ignores that, and doesn't need it. The
+box makes no difference to the routes or the pictures.
+
 In the files, a1 is the top left square, rotations are clockwise, and mirroring swaps left and
 right. In a grid, `S` is the start, `.` floor, `#` a wall, `~` slippery floor, `A+5` reward A and
 `-3` a penalty. The predictions CSV rounds worths to six places, so moves that aren't tied can have
@@ -51,8 +56,9 @@ the same number. Take the best moves from the strategies' own columns, which are
 
 ## Routes in writing
 
-`routes.csv` has the heading `version,strategy,route`, and for each ticked version a row for
-`planner`, `short_sighted` and `loss_averse`. Only the design and the ticked versions affect it.
+`routes.csv` always has the heading `version,strategy,route,ties,route_points,average_points`, and
+for each ticked version a row for `planner`, `short_sighted` and `loss_averse`. Only the design and
+the ticked versions affect it.
 
 - **A route** is the squares that the strategy stands on, from the start, named as in that version.
   Each step is a best move in the situation that the route has reached. No move veers, though the
@@ -61,11 +67,15 @@ the same number. Take the best moves from the strategies' own columns, which are
 - **Where best moves tie,** the route takes the one that leads to another reward soonest, and then
   the first of up, right, down and left in the original. So it never ends while best moves could
   still collect a reward without veering. Every other version has the original's route, turned.
-- **Ties are always shown,** so if any route passes a tie, the file has a fourth column, `ties`.
-  `move 1: d3 or e4 or d5; move 3: e2 or f3` gives all the squares that were equally good on those
-  moves. A route with nothing there is its strategy's only one. Otherwise it's one of several, and a
-  participant who leaves it at a tie may still be following that strategy. The others needn't collect
-  the same rewards, and can be traced in the predictions.
+- **Ties are always shown.** In `ties`, `move 1: d3 or e4 or d5; move 3: e2 or f3` gives all the
+  squares that were equally good on those moves. A route with nothing there is its strategy's only
+  one. Otherwise it's one of several, and a participant who leaves it at a tie may still be following
+  that strategy. The others needn't collect the same rewards, and can be traced in the predictions.
+- **`route_points`** is the whole number that the written route wins: each reward once, less each
+  penalty on every visit, with no weighting of losses.
+- **`average_points`** is the average on that strategy's card, with two decimals and a plain minus
+  sign. It takes in veering, the other branches of ties and the moves after the route's end, so it
+  can be far from `route_points`. Both are the same in every version.
 
 ## Would a participant ever meet a separating choice?
 
