@@ -1,5 +1,6 @@
+import json { Json }
 import test_tabs { BrowserTab, css, open_tab, wait }
-import ./reading { load_example, only_met, squares_with }
+import ./reading { load_example, only_met, open_file, squares_with }
 import ./rules/design { Design }
 import ./rules/examples { Example }
 import ./rules/exporting { Selection }
@@ -71,12 +72,49 @@ test "each download is just what the rules write for the latest design" {
 
   files = Map.of(tab.downloads(), file => (file.name, file.body.utf8_lossy()))
   expect tab.downloads().size == 6
-  expect files.get("mazes.json") == exporting.to_json(survey, selection)
-  expect files.get("predictions.csv") == exporting.to_csv(survey, selection)
+  suffix = if only_separating { "-separating" } else { "" }
+  expect files.get("mazes{suffix}.json") == exporting.to_json(survey, selection)
+  expect files.get("predictions{suffix}.csv") == exporting.to_csv(survey, selection)
   expect files.get("routes.csv") == exporting.to_routes_csv(survey, selection.versions)
   for symmetry in selection.versions {
     expect files.get("maze-{symmetry.name}.svg")
       == picture.to_svg(symmetry.maze(survey.design.maze))
+  }
+}
+
+data Exported is Json { only_separating: Bool, versions: List<ExportedVersion> }
+data ExportedVersion { predictions: List<ExportedPrediction> }
+data ExportedPrediction { square: Text }
+
+test "a partial export says so in its name and its JSON, and opens like a full one" {
+  tab = open_tab("/")
+  tab.click("Export")
+  for label in tab.texts(css(".version label"))[1..] { tab.click(label) }
+  for _ in 0..2 {
+    for label in tab.texts(css(".download button")) { tab.click(label) }
+    wait(2s)
+    tab.click("Only situations that separate")
+  }
+
+  files = tab.downloads()
+  expect files.map(file => file.name) == [
+    "mazes.json", "predictions.csv", "maze-original.svg", "routes.csv",
+    "mazes-separating.json", "predictions-separating.csv", "maze-original.svg", "routes.csv",
+  ]
+  expect files[2] == files[6] and files[3] == files[7]
+
+  (full, partial) = (json.decode<Exported>(files[0].text()), json.decode<Exported>(files[4].text()))
+  expect not full.only_separating and full.versions[0].predictions.size == 34
+  expect partial.only_separating
+  expect partial.versions[0].predictions.map(prediction => prediction.square) == ["d3", "f3"]
+  expect files[1].text().lines().size == 35
+  expect files[5].text().lines()[1..].map(line => "{line[..11]}") == ["original,d3", "original,f3"]
+
+  tab.click("Design")
+  for file in [files[0], files[4]] {
+    load_example(tab, "Thin ice")
+    open_file(tab, file.text())
+    expect json.decode<Design>(tab.stored(:local, "design") else "") == Example.three_roads.design()
   }
 }
 

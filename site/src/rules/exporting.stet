@@ -21,7 +21,7 @@ pub fn Selection.includes(self, finding: Finding) -> Bool {
   if @only_separating { finding.separates_any(Pair.all) } else { finding.is_choice() }
 }
 
-data Bundle is Json { design: Design, versions: List<Version> }
+data Bundle is Json { design: Design, only_separating: Bool, versions: List<Version> }
 data Reward { letter: Text, square: Text, points: Int }
 
 data Version {
@@ -49,7 +49,11 @@ pub fn to_json(survey: Survey, selection: Selection) -> Text {
   }
 
   versions = selection.versions.map(symmetry => version(survey, selection, symmetry))
-  json.encode(Bundle { design: survey.design, versions })
+  json.encode(Bundle {
+    design: survey.design,
+    only_separating: selection.only_separating,
+    versions,
+  })
 }
 
 fn version(survey: Survey, selection: Selection, symmetry: Symmetry) -> Version {
@@ -273,6 +277,7 @@ fn name_after(maze: Maze, from: Situation, move: Direction) -> Text {
 
 spec fn Bundle.is_true(self, design: Design, selection: Selection) -> Bool {
   @design == design
+    and @only_separating == selection.only_separating
     and @versions.size == selection.versions.size
     and every at, symmetry in selection.versions {
       @versions[at].is_true(design, selection, symmetry)

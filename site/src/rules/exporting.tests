@@ -12,6 +12,7 @@ test "the JSON has a version's maze, rewards and turned predictions" {
     == [
       `{"design":{"maze":["A+2 S . .","# # . .","# # # B+9"],`,
       `"move_limit":4,"slip_tenths":4,"lookahead":2,"loss_weight_quarters":9},`,
+      `"only_separating":true,`,
       `"versions":[{"name":"rotated_90","maze":["# # A+2","# # S","# . .","B+9 . ."],"start":"c2",`,
       `"rewards":[{"letter":"A","square":"c1","points":2},{"letter":"B","square":"a4","points":9}],`,
       `"separating_squares":["c2","c3"],"predictions":[`,
@@ -58,6 +59,14 @@ expect to_csv(Survey(fork), Selection { versions: [:mirrored] }).contains("mirro
 test "an exported design opens again, even without its original version" (sketch: Sketch) {
   design = Design { maze: sketch.maze(), move_limit: 2, slip: 7, lookahead: 3, loss_weight: 13 }
   expect design_in(to_json(Survey(design), Selection { versions: [:mirrored] })) == design
+}
+
+test "a file opens whatever its only_separating says, and so does an older one that has none" {
+  file = to_json(Survey(fork), Selection { versions: [:original] })
+  field = `"only_separating":false,`
+  expect file.contains(field)
+  stated = each("", `"only_separating":true,`, `"only_separating":"some",`)
+  expect design_in(file.replace(field, stated)) == fork
 }
 
 test "a tie of three or four moves is written in full" {
@@ -137,7 +146,7 @@ test "every version has the original's routes turned, however many ties there ar
 
 // The rest reads the files as an experiment would, and has the model solve each version afresh.
 
-data JsonFile is Json { design: Design, versions: List<JsonVersion> }
+data JsonFile is Json { design: Design, only_separating: Bool, versions: List<JsonVersion> }
 data JsonReward { letter: Text, square: Text, points: Int }
 
 data JsonVersion {
@@ -187,7 +196,7 @@ fn expect_rows(rows: [Row], solved: Map<Place, Verdict>, only_separating: Bool) 
 
 fn expect_true_json(design: Design, selection: Selection) {
   file = json.decode<JsonFile>(to_json(Survey(design), selection))
-  expect file.design == design
+  expect file.design == design and file.only_separating == selection.only_separating
   expect file.versions.map(written => written.name)
     == selection.versions.map(symmetry => "{symmetry.name}")
 

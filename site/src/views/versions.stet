@@ -56,6 +56,7 @@ view Version(original: Maze, highlighted: [Mark], symmetry: Symmetry) {
 view Downloads(survey: Frozen<Survey>) {
   live situations = survey.findings.count(finding => @selection.includes(finding))
   live versions = @selection.versions.size
+  live suffix = if @selection.only_separating { "-separating" } else { "" }
 
   fn download_pictures() {
     for symmetry in @selection.versions {
@@ -81,13 +82,13 @@ view Downloads(survey: Frozen<Survey>) {
     <Download
       label="Mazes (JSON)"
       is_main={true}
-      on.press={download("mazes.json", exporting.to_json(survey.value, @selection))}
+      on.press={download("mazes{@suffix}.json", exporting.to_json(survey.value, @selection))}
     >
       "Each grid with its best moves, for your experiment. It can be opened here again."
     </Download>
     <Download
       label="Predictions (CSV)"
-      on.press={download("predictions.csv", exporting.to_csv(survey.value, @selection))}
+      on.press={download("predictions{@suffix}.csv", exporting.to_csv(survey.value, @selection))}
     >
       "Best moves and what every move is worth, for your analysis."
     </Download>
