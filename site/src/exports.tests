@@ -1,9 +1,10 @@
 import json { Json }
-import test_tabs { BrowserTab, css, open_tab, wait }
-import ./reading { load_example, only_met, open_file, squares_with }
+import test_tabs { BrowserTab, becomes_true, css, open_tab, wait }
+import ./reading { load_example, only_met, open_design, open_file, squares_with }
 import ./rules/design { Design }
 import ./rules/examples { Example }
 import ./rules/exporting { Selection }
+import ./rules/notation { drawn }
 import ./rules/picture
 import ./rules/survey { Survey }
 import ./rules/symmetry { Symmetry }
@@ -126,6 +127,8 @@ test "there's nothing to download if no version is ticked" {
   expect tab.is_disabled("Routes (CSV)")
 }
 
+const routes_heading = "version,strategy,route,ties,route_points,average_points"
+
 fn download_routes(tab: BrowserTab) -> List<Text> {
   before = tab.downloads().size
   tab.click("Routes (CSV)")
@@ -140,21 +143,21 @@ test "the routes are those of the ticked versions, in the order of the previews"
   tab.click("Export")
   for label in tab.texts(css(".version label"))[1..] { tab.click(label) }
   expect download_routes(tab) == [
-    "version,strategy,route",
-    "original,planner,d3 e3 f3 g3 g2",
-    "original,short_sighted,d3 d4 d5",
-    "original,loss_averse,d3 c3 c2 c1 b1 a1",
+    routes_heading,
+    "original,planner,d3 e3 f3 g3 g2,,9,5.40",
+    "original,short_sighted,d3 d4 d5,,3,3.00",
+    "original,loss_averse,d3 c3 c2 c1 b1 a1,,5,5.00",
   ]
 
   for label in ["Original", "Mirrored", "Rotated 90°"] { tab.click(label) }
   expect download_routes(tab) == [
-    "version,strategy,route",
-    "rotated_90,planner,c4 c5 c6 c7 d7",
-    "rotated_90,short_sighted,c4 b4 a4",
-    "rotated_90,loss_averse,c4 c3 d3 e3 e2 e1",
-    "mirrored,planner,d3 c3 b3 a3 a2",
-    "mirrored,short_sighted,d3 d4 d5",
-    "mirrored,loss_averse,d3 e3 e2 e1 f1 g1",
+    routes_heading,
+    "rotated_90,planner,c4 c5 c6 c7 d7,,9,5.40",
+    "rotated_90,short_sighted,c4 b4 a4,,3,3.00",
+    "rotated_90,loss_averse,c4 c3 d3 e3 e2 e1,,5,5.00",
+    "mirrored,planner,d3 c3 b3 a3 a2,,9,5.40",
+    "mirrored,short_sighted,d3 d4 d5,,3,3.00",
+    "mirrored,loss_averse,d3 e3 e2 e1 f1 g1,,5,5.00",
   ]
 }
 
@@ -163,9 +166,9 @@ test "what's shown or singled out makes no difference to the routes" {
   load_example(tab, "The toll gate")
   tab.click("Export")
   lines = download_routes(tab)
-  expect lines.size == 25 and lines[0] == "version,strategy,route"
-  expect lines[1] == "original,planner,a3 a2 a1 b1 c1 d1 e1 f1"
-  expect lines[24] == "mirrored_rotated_270,loss_averse,c1 d1 e1 e2 e3 e4 e5 e6"
+  expect lines.size == 25 and lines[0] == routes_heading
+  expect lines[1] == "original,planner,a3 a2 a1 b1 c1 d1 e1 f1,,4,4.00"
+  expect lines[24] == "mirrored_rotated_270,loss_averse,c1 d1 e1 e2 e3 e4 e5 e6,,3,3.00"
 
   tab.click("Only situations that separate")
   tab.click("Design")
@@ -181,12 +184,27 @@ test "the orchard's routes show the ties that the inspector does" {
   load_example(tab, "The orchard")
   tab.click("Export")
   lines = download_routes(tab)
-  expect lines[0] == "version,strategy,route,ties"
+  expect lines[0] == routes_heading
   expect lines[1].contains(",move 1: d3 or e4 or d5;") and lines[2].contains(",move 1: d5 or c4;")
   expect lines
     == exporting.to_routes_csv(Survey(Example.orchard.design()), Symmetry.all)
       .lines()
       .map(line => "{line}")
+}
+
+test "every version's averages are those on the cards, and the line under the button explains them" {
+  design = each(Example.thin_ice.design(), Example.orchard.design(), Design {
+    maze: drawn("# # # #\nS -2 -3 A+9\n# # # #"),
+    move_limit: 2,
+  })
+
+  tab = open_design(json.encode(design))
+  expect becomes_true(5s, () => not tab.texts(css(".score")).has("…"))
+  cards = tab.texts(css(".score")).map(score => score.replace("−", "-"))
+  tab.click("Export")
+  for at, line in download_routes(tab)[1..] { expect line.ends_with(",{cards[at % 3]}") }
+  explanation = tab.texts(css(".download small"))[3]
+  expect explanation.contains("route_points") and explanation.contains("average_points")
 }
 
 test "an exported file opens again, and any other file changes nothing" {

@@ -4,6 +4,8 @@ import csv
 import json { Json }
 import ./choice { listed }
 import ./design { Design }
+import ./follower { Follower }
+import ./forecast { Forecast, rounded }
 import ./grid { Direction, Square }
 import ./maze { Letter, Maze }
 import ./reach { is_reachable }
@@ -228,18 +230,19 @@ fn worth_cells(finding: Finding) -> List<Text> {
   finding.points.flat_map(worths => Direction.all.map(move => worths.at(move)?.to_fixed(6) else ""))
 }
 
-// A row for each version and strategy. A route alone would hide the ties that it passes, so if
-// there are any, they get a column.
+// A row for each version and strategy. The averages are the original's, so that no version can
+// round one another way than its card does.
 pub fn to_routes_csv(survey: Survey, versions: [Symmetry]) -> Text {
   routes = Strategy.all.map(strategy => route.route(survey, strategy))
-  has_ties = routes.any(steps => steps.any(step => step.is_tie()))
-  heading: List<Text> = ["version", "strategy", "route", "ties"]
+  averages = Strategy.all.map(strategy => rounded(Forecast(Follower(survey, strategy)).score))
+  heading: List<Text> = ["version", "strategy", "route", "ties", "route_points", "average_points"]
   rows = versions.flat_map(
     symmetry => Strategy.all.map(
       strategy => route_cells(survey.design, symmetry, strategy, routes[Int(strategy)])
+        + [averages[Int(strategy)]]
     )
   )
-  ([heading] + rows).map(cells => csv_line(cells[..if has_ties { 4 } else { 3 }])).join("")
+  ([heading] + rows).map(cells => csv_line(cells)).join("")
 }
 
 // The original's route is turned, so that every version takes the same branch of a tie.
@@ -254,7 +257,8 @@ fn route_cells(
   maze = symmetry.maze(design.maze)
   turned = route.turned(design, strategy, steps, symmetry, maze)
   squares = [maze.start.name()] + turned.map(step => name_after(maze, step.from, step.move))
-  [symmetry.name, strategy.name, spaced(squares), ties_along(maze, turned)]
+  points = route.points(maze, turned)
+  [symmetry.name, strategy.name, spaced(squares), ties_along(maze, turned), "{points}"]
 }
 
 // As in "move 1: d3 or e4; move 3: b1 or c2".

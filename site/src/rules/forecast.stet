@@ -14,6 +14,10 @@ pub fn Forecast.new(follower: Follower) -> Forecast {
   }
 }
 
+// How points are written, on the page and in the routes' file. Rounding first keeps a tiny loss
+// from being written as -0.00.
+pub fn rounded(points: F64, places: Int = 2) -> Text { points.round_to(places).to_fixed(places) }
+
 fn route_of(steps: [Step]) -> Map<(Square, Square), F64> {
   var promising = Set<Situation>(), route = Map<(Square, Square), F64>()
   for step in reverse steps {

@@ -218,6 +218,36 @@ fn Walker.meetings(
   parts
 }
 
+// The points that a strategy's follower wins, on average.
+pub fn average(design: Design, solved: Map<Place, Verdict>, strategy: Strategy) -> F64 {
+  first = Walker.at_start(design)
+  var known = Map<Place, F64>()
+  first.winnings(first, solved, strategy, edit known)
+}
+
+fn Walker.winnings(
+  self,
+  first: Walker,
+  solved: Map<Place, Verdict>,
+  strategy: Strategy,
+  edit known: Map<Place, F64>,
+) -> F64 {
+  place = @place(first)
+  if known.get(place) is some(found) { return found }
+  best = solved[place].opinions()[Int(strategy)].best
+  var total = 0.0
+  for (move, aim_x, aim_y) in @choices() {
+    if not best.has(move) { continue }
+    for (odds, dx, dy) in @outcomes(aim_x, aim_y) {
+      later = @after(dx, dy).winnings(first, solved, strategy, edit known)
+      total += F64(odds) / F64(20 * best.size) * (F64(@gain(dx, dy) / one_point) + later)
+    }
+  }
+
+  known[place] = total
+  total
+}
+
 // A route's next square, and all those that were as good.
 pub data Stride { square: Text, best: List<Text> }
 

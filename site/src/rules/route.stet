@@ -90,6 +90,11 @@ pub fn route(survey: Survey, strategy: Strategy) -> List<Step> {
   steps
 }
 
+// What the steps win, with losses at face value.
+pub fn points(maze: Maze, steps: [Step]) -> Int {
+  steps.sum(step => land(maze, step.from, step.move).points)
+}
+
 // Turning a route gives one that's true of the turned maze, as if that had been solved afresh.
 pub fn turned(
   design: Design,

@@ -100,7 +100,8 @@ view Downloads(survey: Frozen<Survey>) {
       on.press={download("routes.csv", exporting.to_routes_csv(survey.value, @selection.versions))}
     >
       "Each strategy's squares if no move veers, for your answer key. If best moves tie on the way, "
-      "it takes one, and an extra column lists them all."
+      "it takes one, and “ties” lists them all. “route_points” is what that route wins. "
+      "“average_points” is the strategy's average, as on its card, which takes in veering and ties."
     </Download>
   </section>
 }

@@ -1,5 +1,6 @@
 // How numbers and situations are put into words.
 import ../rules/choice { Compass, Moves, listed }
+import ../rules/forecast { rounded }
 import ../rules/grid { Direction }
 import ../rules/maze { Maze }
 import ../rules/trial { Situation }
@@ -11,9 +12,8 @@ pub fn situation(maze: Maze, now: Situation) -> Text {
   "{moves_left(now.moves_left)}, {if letters.is_empty() { "nothing" } else { letters }} collected"
 }
 
-// Rounding first keeps a tiny loss from being written as −0.00.
 pub fn points(amount: F64, places: Int = 2) -> Text {
-  amount.round_to(places).to_fixed(places).replace("-", "−")
+  rounded(amount, places).replace("-", "−")
 }
 
 // Whether a move isn't among the best, though its worth is the same to this many places.
