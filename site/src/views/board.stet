@@ -6,7 +6,12 @@ import ./tiles { Ground, cell, middle }
 
 // The names hang outside the view box, so the element is exactly as large as the maze.
 pub view Board(maze: Maze, children: view(), ...svg) {
-  <div class="board" style.--columns={maze.width} style.--rows={maze.height} on.pointerdown={steady.hold()}>
+  <div
+    class="board"
+    style.--columns={maze.width}
+    style.--rows={maze.height}
+    on.pointerdown={steady.hold()}
+  >
     <svg viewBox="0 0 {maze.width * cell} {maze.height * cell}" ...>
       <g aria-hidden="true">
         for x in 0..maze.width { <text x={middle(x)} y="-17">{column_name(x)}</text> }

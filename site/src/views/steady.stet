@@ -1,5 +1,6 @@
 // A browser scrolls back when a page gets too short to fill the window, which would move the board
-// under the pointer. So once a board has been pressed, its screen stays as tall as the window needs.
+// under the pointer. So once a board has been pressed, its screen stays as tall as the window
+// needs.
 import page
 import ../state/screens
 

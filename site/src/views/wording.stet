@@ -12,9 +12,7 @@ pub fn situation(maze: Maze, now: Situation) -> Text {
   "{moves_left(now.moves_left)}, {if letters.is_empty() { "nothing" } else { letters }} collected"
 }
 
-pub fn points(amount: F64, places: Int = 2) -> Text {
-  rounded(amount, places).replace("-", "−")
-}
+pub fn points(amount: F64, places: Int = 2) -> Text { rounded(amount, places).replace("-", "−") }
 
 // Whether a move isn't among the best, though its worth is the same to this many places.
 fn looks_tied(worths: Compass<F64?>, best: Moves, move: Direction, places: Int) -> Bool {
