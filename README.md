@@ -160,13 +160,15 @@ three rules describe the board with the switch off.
   reachable situation with a move to choose, or only for those that separate if you ask for that,
   and for no other. Each gives the right square, moves left, rewards collected, best moves and
   separated pairs. The JSON also has the version's own maze and start, and just its rewards and
-  separating squares.
+  separating squares, and its `only_separating` is true just when you asked for that. The files'
+  names are only tested.
 - **Each step of a written route is a best move, if no move veers.** That's proved in each version's
   own maze. So is that a route begins on the start, notes every tie on its way, and ends on the last
   reward that it can collect without veering. Rewards that only come by veering are left out, so a
   strategy can score well and still have the start alone as its route. Each version's moves are
-  proved to be the original's, turned. Which tied move is taken is only tested, and so is
-  `routes.csv` itself: its rows, their names, and the squares and ties written in them.
+  proved to be the original's, turned, and to win the same points. Which tied move is taken is only
+  tested, and so is `routes.csv` itself: its rows, their names, and the squares, ties, points and
+  averages written in them.
 - **An example or a file never replaces your own work unless you agree.** It's proved that the page's
   step for replacing a design only runs after a yes, or after a check has found nothing to lose. That
   the check is right, that examples and files come in no other way, and that a no changes nothing are
@@ -186,8 +188,8 @@ three rules describe the board with the switch off.
   the predictions CSV's covers the first eight cells of each row. The field names and headings, the
   text of a grid, the CSV's worths, that a1 is the top left, and that nothing is listed twice are
   only tested. Tests read both files back, and have the slow model solve each version afresh.
-  `routes.csv` is compared, line for line, with the routes that the slow model finds in each
-  version. The SVG pictures are only tested too.
+  `routes.csv` is compared, line for line, with the routes, points and averages that the slow model
+  finds in each version, and its averages with the cards too. The SVG pictures are only tested too.
 - **The screen.** Tests compare whole boards, all eight previews and their captions, the inspector's
   worths and each download with what the rules give.
 - The rounded points, the board's routes and average scores, the counts, the stars and the chart.

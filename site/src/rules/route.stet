@@ -92,6 +92,9 @@ pub fn route(survey: Survey, strategy: Strategy) -> List<Step> {
 
 // What the steps win, with losses at face value.
 pub fn points(maze: Maze, steps: [Step]) -> Int {
+  proved require every step in steps { step.from.moves_left > 0 }
+  claim never panics
+
   steps.sum(step => land(maze, step.from, step.move).points)
 }
 
@@ -106,6 +109,7 @@ pub fn turned(
   proved require is_route(design, strategy, steps), symmetry.carries(design.maze, maze)
   claim is_route(Design { ..design, maze }, strategy, result)
   claim result.map(step => step.move) == steps.map(step => symmetry.direction(step.move))
+  claim points(maze, result) == points(design.maze, steps)
 
   there = steps.map(step => step.turned(symmetry, design.maze))
   proof routes_turn(symmetry, design, maze, strategy, steps, there)

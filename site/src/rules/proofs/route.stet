@@ -106,7 +106,8 @@ proof fn steps_turn(
 
   spec version = Design { ..design, maze }
   spec there = step.turned(symmetry, design.maze)
-  claim there.is_right(version, strategy) and there.collects(maze) == step.collects(design.maze)
+  claim there.is_right(version, strategy)
+  claim land(maze, there.from, there.move).points == land(design.maze, step.from, step.move).points
   claim land(maze, there.from, there.move).situation
     == symmetry.situation(design.maze, land(design.maze, step.from, step.move).situation)
 
@@ -118,6 +119,21 @@ proof fn steps_turn(
   } by {
     best_moves_turn(symmetry, design, version, strategy, step.from, move)
   }
+}
+
+// Steps that pay the same, one for one, win the same.
+proof fn win_alike(maze: Maze, here: [Step], other: Maze, there: [Step], count: Int) {
+  require there.size == here.size, 0 <= count <= here.size
+  require every at, step in here {
+    step.from.moves_left > 0
+      and there[at].from.moves_left > 0
+      and land(other, there[at].from, there[at].move).points
+        == land(maze, step.from, step.move).points
+  }
+
+  claim points(other, there[..count]) == points(maze, here[..count])
+
+  if count > 0 { win_alike(maze, here, other, there, count - 1) }
 }
 
 proof fn routes_turn(
@@ -135,17 +151,20 @@ proof fn routes_turn(
 
   spec version = Design { ..design, maze }
   claim is_route(version, strategy, there)
+  claim points(maze, there) == points(design.maze, here)
 
   openings_turn(symmetry, design.maze, maze, design.move_limit)
   prove every at, step in here {
     there[at].is_right(version, strategy)
-      and there[at].collects(maze) == step.collects(design.maze)
+      and land(maze, there[at].from, there[at].move).points
+        == land(design.maze, step.from, step.move).points
       and reached(version, there, at + 1)
         == symmetry.situation(design.maze, reached(design, here, at + 1))
   } by {
     steps_turn(symmetry, design, maze, strategy, step)
   }
 
+  win_alike(design.maze, here, maze, there, here.size)
   stays_inside(design, strategy, here, here.size)
   collecting_turns(symmetry, design, maze, strategy, reached(design, here, here.size))
 }
