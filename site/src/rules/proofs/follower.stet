@@ -105,7 +105,6 @@ proof fn meets_or_avoids(design: Design, strategy: Strategy, pair: Pair, from: S
   } by {
     spec to = land(design.maze, from, move).situation
     prove may_follow(design, strategy, from, move)
-    prove follows(design, strategy, from, to)
     meets_or_avoids(design, strategy, pair, to)
   }
 }
