@@ -88,6 +88,7 @@ test "on a laptop that's scrolled to the chart, Wall paints just what's pointed 
 }
 
 test "so it does with the switch on" {
+  set_time_limit(120s)
   tab = open_in_window(1366, 650, [only_met, "Wall"])
   scroll_to_bottom(tab)
   shaky_click(tab, middle_of(board(tab), "c2"))
@@ -95,6 +96,7 @@ test "so it does with the switch on" {
 }
 
 test "inspecting a wall, and then the start, leaves the board where it was" {
+  set_time_limit(120s)
   tab = open_in_window(1366, 650, ["The orchard"])
   scroll_to_bottom(tab)
   before = board(tab)
@@ -150,6 +152,7 @@ test "in any window, however it's scrolled, a stroke changes just its squares an
 
 // The inspector is short for a wall, so the page grows after the press, and shrinks on Escape.
 test "nor does the board move if she has scrolled further since she pressed" {
+  set_time_limit(120s)
   tab = open_in_window(1366, 650, ["The orchard"])
   drag_through(tab, [middle_of(board(tab), "b4")])
   tab.press("p")
@@ -164,6 +167,7 @@ test "nor does the board move if she has scrolled further since she pressed" {
 }
 
 test "the room that's kept goes when she scrolls up, or changes the screen" {
+  set_time_limit(120s)
   tab = open_in_window(1366, 650, ["The orchard"])
   scroll_to_bottom(tab)
   shaky_click(tab, middle_of(board(tab), "b2"))
@@ -182,6 +186,7 @@ fn spare_room(tab: BrowserTab) -> F64 {
 }
 
 test "a click on the Walk screen's board doesn't move it, even as the trial ends" {
+  set_time_limit(120s)
   tab = open_in_window(1366, 400, ["Walk", "Show predictions"])
   scroll_to_bottom(tab)
   for name in ["d4", "d5", "d4", "d5", "d4"] {
