@@ -1,6 +1,6 @@
 import json { Json }
 import test_tabs { BrowserTab, becomes_true, css, open_tab, wait }
-import ./reading { load_example, only_met, open_design, open_file, squares_with }
+import ./reading { load_example, only_met, open_design, open_file, ring_design, squares_with }
 import ./rules/design { Design }
 import ./rules/examples { Example }
 import ./rules/exporting { Selection }
@@ -21,6 +21,16 @@ test "each preview shows its version, with the predictions turned" {
   expect tab.count(css("#mirrored [data-square=d3] [data-move=left] .planner")) == 1
   load_example(tab, "Empty floor")
   expect tab.count(css(".version .warning")) == 6
+}
+
+test "a preview that looks like an earlier one says which" {
+  tab = open_design(ring_design)
+  tab.click("Export")
+  expect Symmetry.all.map(symmetry => tab.texts(css("#{symmetry.name} .warning")).join("")) == [
+    "", "", "", "",
+    "Looks the same as “Original”", "Looks the same as “Rotated 90°”",
+    "Looks the same as “Rotated 180°”", "Looks the same as “Rotated 270°”",
+  ]
 }
 
 // The claims are about a version's name in the files, and say nothing of its caption.
@@ -48,6 +58,19 @@ test "the files have just what was chosen" {
   expect lines.size == 15 and lines[1].starts_with("rotated_90,c4,5,,down,left,up,")
   expect files.size == 8 and files[1].name == "maze-rotated_90.svg"
   expect files[1].body.contains(`viewBox="0 0 400 560"`)
+}
+
+test "what was chosen outlasts a change of screen, but not a reload" {
+  tab = open_tab("/")
+  for control in ["Export", "Original", "Only situations that separate", "Design", "Export"] {
+    tab.click(control)
+  }
+
+  expect not tab.is_checked("Original") and tab.is_checked("Only situations that separate")
+  expect tab.is_visible("7 versions × 2 situations")
+  tab.reload()
+  tab.click("Export")
+  expect tab.is_visible("8 versions × 34 situations")
 }
 
 // The rules are tested as native code, so this also checks the JavaScript that the page runs.

@@ -1,6 +1,6 @@
 import json
 import test_tabs { becomes_true, css, open_tab }
-import ./reading { load_example, paint, squares_with }
+import ./reading { fork_design, load_example, open_design, paint, squares_with }
 import ./rules/choice { listed }
 import ./rules/grid { Direction }
 import ./rules/samples { crowded_design }
@@ -73,6 +73,24 @@ test "a maze that separates nothing gets advice" {
   tab.click("Replace")
   expect tab.is_visible("Paint a reward, so that there's something to plan for.")
   expect tab.is_visible("There are no predictions without a reward.")
+}
+
+test "the advice is about the first pair that no square separates" {
+  advice = css("#disagreements > p")
+  tab = open_design(fork_design(2))
+  expect tab.is_visible("No square separates strategies yet")
+  expect tab.texts(advice)
+    == ["Try a small reward in sight and a large one beyond it, with too few moves for both."]
+
+  tab.type("Move limit", "3")
+  expect tab.is_visible("1 square separates strategies")
+  expect tab.texts(css("#disagreements b")) == ["1", "0", "1"]
+  expect tab.texts(advice)
+    == ["Try a penalty on the way to the best reward, or beside slippery floor."]
+
+  load_example(tab, "Three roads")
+  tab.click("Replace")
+  expect tab.texts(advice) == []
 }
 
 test "the inspector opens on the situation that the board shows" {

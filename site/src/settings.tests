@@ -22,6 +22,16 @@ test "each number changes the predictions that it should" {
   expect tab.value(slider) == value
 }
 
+test "the cards give the sight and the weight of a loss, and the averages that go with them" {
+  tab = open_tab("/")
+  tab.type("Short sight", "1")
+  tab.type("Weight of a loss", "10")
+  expect tab.texts(css(".cards .short_sighted > p"))
+    == ["Looks no more than 1 move ahead.", "2.17 on average"]
+  expect tab.texts(css(".cards .loss_averse > p"))
+    == ["Plans to the end, with losses felt ×2.5.", "5.00 on average"]
+}
+
 test "every slider goes to both of its ends" {
   tab = open_tab("/")
   sliders = [
@@ -70,6 +80,13 @@ test "the chart counts the squares for each limit, and a bar sets that limit" {
   tab.click(css("#planner_vs_loss_averse"))
   wait(1s)
   expect tab.count(css("#limits .count", text: "0")) == 20
+}
+
+test "a bar's tip gives its squares and its limit" {
+  tab = open_tab("/")
+  wait(1s)
+  expect tab.attribute("Limit of 1", "data-tip") == "0 squares with 1 move"
+  expect tab.attribute("Limit of 7", "data-tip") == "5 squares with 7 moves"
 }
 
 test "squares that are cut off come back while the slider is held" {

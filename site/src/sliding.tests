@@ -54,6 +54,18 @@ test "they end when the slider loses the focus" {
   expect squares_with(tab, ".reward") == "a1 g2 d5"
 }
 
+test "a bar of the chart ends them, and is a step of its own unless it changes nothing" {
+  tab = open_tab("/")
+  press_keys(tab, "Move limit", "right right")
+  for limit in [10, 10, 12] { tab.click("Limit of {limit}") }
+  for limit in ["10", "7", "5"] {
+    tab.click("Undo")
+    expect tab.value("Move limit") == limit
+  }
+
+  expect tab.is_disabled("Undo")
+}
+
 table Slider  | label: Str           | least: Int | most: Int {
   width       | "Width"              | 3          | 9
   height      | "Height"             | 3          | 9

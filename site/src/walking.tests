@@ -1,5 +1,5 @@
 import test_tabs { BrowserTab, css, open_tab }
-import ./reading { arrows_on, load_example, point_to, squares_with }
+import ./reading { arrows_on, fork_design, load_example, open_design, point_to, squares_with }
 
 with test_tabs
 
@@ -21,6 +21,29 @@ test "a walk is scored, logged and compared with each strategy" {
   expect tab.texts(css("#log td:nth-child(4)")).join(" ") == "0 0 0 0 −5 0 9"
   expect tab.count(css("#log [aria-label='Full planner']")) == 7
   expect squares_with(tab, ".collected") == "f1"
+}
+
+test "a walk can collect every reward without making a choice that separates" {
+  tab = open_design(fork_design(5))
+  tab.click("Walk")
+  for key in ["left", "right", "right", "right", "right"] { tab.press(key) }
+  expect tab.is_visible("You collected every reward.") and tab.texts(css("dd")) == ["11", "0", "e1"]
+  expect tab.texts(css("#log td:nth-child(2)")).join(" ") == "b1 a1 b1 c1 d1"
+  expect tab.is_visible("You haven't made a choice that separates the strategies.")
+}
+
+test "a move that no strategy would make is best for nobody" {
+  tab = open_design(fork_design(2))
+  tab.click("Walk")
+  tab.press("right")
+  expect tab.texts(css("#log td:nth-child(5)")) == ["nobody"]
+}
+
+test "there's no way to go from a start that's walled in" {
+  tab = open_design(`{"move_limit":5,"maze":["S # .","# . .",". . A+1"]}`)
+  tab.click("Walk")
+  expect tab.is_visible("The start is walled in.")
+  for move in ["up", "right", "down", "left"] { expect tab.is_disabled("Go {move}") }
 }
 
 test "a wall, the edge and the end of the trial all stop a move" {
