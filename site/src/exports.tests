@@ -4,6 +4,7 @@ import ./reading { load_example, only_met, open_design, open_file, ring_design, 
 import ./rules/design { Design }
 import ./rules/examples { Example }
 import ./rules/exporting { Selection }
+import ./rules/exporting/routes_csv
 import ./rules/notation { drawn }
 import ./rules/picture
 import ./rules/survey { Survey }
@@ -99,7 +100,7 @@ test "each download is just what the rules write for the latest design" {
   suffix = if only_separating { "-separating" } else { "" }
   expect files.get("mazes{suffix}.json") == exporting.to_json(survey, selection)
   expect files.get("predictions{suffix}.csv") == exporting.to_csv(survey, selection)
-  expect files.get("routes.csv") == exporting.to_routes_csv(survey, selection.versions)
+  expect files.get("routes.csv") == routes_csv.write(survey, selection.versions)
   for symmetry in selection.versions {
     expect files.get("maze-{symmetry.name}.svg")
       == picture.to_svg(symmetry.maze(survey.design.maze))
@@ -209,10 +210,9 @@ test "the orchard's routes show the ties that the inspector does" {
   lines = download_routes(tab)
   expect lines[0] == routes_heading
   expect lines[1].contains(",move 1: d3 or e4 or d5;") and lines[2].contains(",move 1: d5 or c4;")
-  expect lines
-    == exporting.to_routes_csv(Survey(Example.orchard.design()), Symmetry.all)
-      .lines()
-      .map(line => "{line}")
+  expect lines == routes_csv.write(Survey(Example.orchard.design()), Symmetry.all)
+    .lines()
+    .map(line => "{line}")
 }
 
 test "every version's averages are those on the cards, and the line under the button explains them" {

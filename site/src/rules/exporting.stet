@@ -1,19 +1,16 @@
-// The JSON and CSV files. Each version's predictions are the original's, turned, and are proved to
-// be what solving that version's own maze would give.
-import csv
+// The JSON and the predictions CSV. Each version's predictions are the original's, turned, and are
+// proved to be what solving that version's own maze would give.
 import json { Json }
 import ./choice { listed }
 import ./design { Design }
-import ./follower { Follower }
-import ./forecast { Forecast, rounded }
+import ./exporting/cells { as_line, csv_line, has_word, spaced }
 import ./grid { Direction, Square }
 import ./maze { Letter, Maze }
 import ./reach { is_reachable }
-import ./route { Step, is_route }
 import ./strategy { Pair, Strategy, is_best, is_right, separates_rightly, tells_apart }
 import ./survey { Finding, Survey, findings_turn }
 import ./symmetry { Symmetry }
-import ./trial { Situation, can_move, land }
+import ./trial { Situation, can_move }
 
 part proofs/exporting
 
@@ -176,14 +173,6 @@ fn csv_row(symmetry: Symmetry, maze: Maze, finding: Finding) -> Text {
   csv_line(cells)
 }
 
-fn csv_line(cells: [Text]) -> Text {
-  claim result == as_line(cells)
-
-  var line = ""
-  csv.add_exact_row(edit line, cells, ',')
-  line
-}
-
 fn csv_header() -> List<Text> {
   names: List<Text> = [
     "version", "square", "moves_left", "collected", "planner", "short_sighted", "loss_averse",
@@ -216,65 +205,8 @@ fn spelled(moves: [Direction]) -> Text {
   spaced(moves.map(move => "{move.name}"))
 }
 
-fn spaced(words: [Text]) -> Text {
-  claim if every word in words { not word.bytes.has(' ') } {
-    every word: Text {
-      if word != "" { has_word(result, word) == words.has(word) }
-    }
-  }
-
-  words.join(" ")
-}
-
 fn worth_cells(finding: Finding) -> List<Text> {
   finding.points.flat_map(worths => Direction.all.map(move => worths.at(move)?.to_fixed(6) else ""))
-}
-
-// A row for each version and strategy. The averages are the original's, so that no version can
-// round one another way than its card does.
-pub fn to_routes_csv(survey: Survey, versions: [Symmetry]) -> Text {
-  routes = Strategy.all.map(strategy => route.route(survey, strategy))
-  averages = Strategy.all.map(strategy => rounded(Forecast(Follower(survey, strategy)).score))
-  heading: List<Text> = ["version", "strategy", "route", "ties", "route_points", "average_points"]
-  rows = versions.flat_map(
-    symmetry => Strategy.all.map(
-      strategy => route_cells(survey.design, symmetry, strategy, routes[Int(strategy)])
-        + [averages[Int(strategy)]]
-    )
-  )
-  ([heading] + rows).map(cells => csv_line(cells)).join("")
-}
-
-// The original's route is turned, so that every version takes the same branch of a tie.
-fn route_cells(
-  design: Design,
-  symmetry: Symmetry,
-  strategy: Strategy,
-  steps: [Step],
-) -> List<Text> {
-  proved require is_route(design, strategy, steps)
-
-  maze = symmetry.maze(design.maze)
-  turned = route.turned(design, strategy, steps, symmetry, maze)
-  squares = [maze.start.name()] + turned.map(step => name_after(maze, step.from, step.move))
-  points = route.points(maze, turned)
-  [symmetry.name, strategy.name, spaced(squares), ties_along(maze, turned), "{points}"]
-}
-
-// As in "move 1: d3 or e4; move 3: b1 or c2".
-fn ties_along(maze: Maze, steps: [Step]) -> Text {
-  var ties = List<Text>()
-  for at, step in steps {
-    if not step.is_tie() { continue }
-    squares = listed(step.best).map(move => name_after(maze, step.from, move))
-    ties.push("move {at + 1}: {squares.join(" or ")}")
-  }
-
-  ties.join("; ")
-}
-
-fn name_after(maze: Maze, from: Situation, move: Direction) -> Text {
-  land(maze, from, move).situation.square.name()
 }
 
 // The rest says what it means for a file to be true. None of it is run.
@@ -406,8 +338,6 @@ spec fn line_describes(
   }
 }
 
-spec fn as_line(cells: [Text]) -> [u8] { csv.format_row(cells, cells.size, ',') + "\r\n" }
-
 // This says nothing of the later cells, which have the rounded worths.
 spec fn Entry.is_spelled_by(self, cells: [Text]) -> Bool {
   cells.size >= 8
@@ -423,8 +353,6 @@ spec fn Entry.is_spelled_by(self, cells: [Text]) -> Bool {
     })
     and every pair: Pair { has_word(cells[7], pair.name) == @separates.has(pair) }
 }
-
-spec fn has_word(cell: [u8], word: [u8]) -> Bool { cell.parts(' ').has(word) }
 
 // The situations that a version's predictions have to cover.
 spec fn Selection.asks_for(self, design: Design, situation: Situation) -> Bool {

@@ -1,6 +1,7 @@
 // The screen on which versions are chosen and downloaded.
 import icons { Icon }
 import ../rules/exporting { Selection }
+import ../rules/exporting/routes_csv
 import ../rules/overlay { Mark }
 import ../rules/picture
 import ../rules/strategy { Pair }
@@ -97,7 +98,7 @@ view Downloads(survey: Frozen<Survey>) {
     </Download>
     <Download
       label="Routes (CSV)"
-      on.press={download("routes.csv", exporting.to_routes_csv(survey.value, @selection.versions))}
+      on.press={download("routes.csv", routes_csv.write(survey.value, @selection.versions))}
     >
       "Each strategy's squares if no move veers, for your answer key. If best moves tie on the way, "
       "it takes one, and “ties” lists them all. “route_points” is what that route wins. "
