@@ -3,8 +3,9 @@ import test_tabs { BrowserTab, becomes_true, css, open_tab, wait }
 import ./reading { load_example, only_met, open_design, open_file, ring_design, squares_with }
 import ./rules/design { Design }
 import ./rules/examples { Example }
-import ./rules/exporting { Selection }
+import ./rules/exporting
 import ./rules/exporting/routes_csv
+import ./rules/exporting/selection { Selection }
 import ./rules/notation { drawn }
 import ./rules/picture
 import ./rules/survey { Survey }

@@ -1,24 +1,16 @@
 // The JSON and the predictions CSV. Each version's predictions are the original's, turned, and are
 // proved to be what solving that version's own maze would give.
 import json { Json }
-import ./choice { listed }
 import ./design { Design }
 import ./exporting/cells { as_line, csv_line, has_word, spaced }
+import ./exporting/entry { Entry }
+import ./exporting/selection { Selection, choices_turn, is_telling, turned_findings }
 import ./grid { Direction, Square }
 import ./maze { Letter, Maze }
-import ./reach { is_reachable }
-import ./strategy { Pair, Strategy, is_best, is_right, separates_rightly, tells_apart }
+import ./strategy { Pair, Strategy, is_right }
 import ./survey { Finding, Survey, findings_turn }
 import ./symmetry { Symmetry }
-import ./trial { Situation, can_move }
-
-part proofs/exporting
-
-pub data Selection { versions: List<Symmetry>, only_separating: Bool = false }
-
-pub fn Selection.includes(self, finding: Finding) -> Bool {
-  if @only_separating { finding.separates_any(Pair.all) } else { finding.is_choice() }
-}
+import ./trial { Situation }
 
 data Bundle is Json { design: Design, only_separating: Bool, versions: List<Version> }
 data Reward { letter: Text, square: Text, points: Int }
@@ -30,16 +22,6 @@ data Version {
   rewards: List<Reward>,
   separating_squares: List<Text>,
   predictions: List<Entry>,
-}
-
-data Entry {
-  square: Text,
-  moves_left: Int,
-  collected: List<Text>,
-  planner: List<Direction>,
-  short_sighted: List<Direction>,
-  loss_averse: List<Direction>,
-  separates: List<Pair>,
 }
 
 pub fn to_json(survey: Survey, selection: Selection) -> Text {
@@ -66,7 +48,7 @@ fn version(survey: Survey, selection: Selection, symmetry: Symmetry) -> Version 
     rewards: rewards_in(maze),
     separating_squares: separating_names(survey, symmetry, maze),
     predictions: turned_findings(survey, selection, symmetry, maze)
-      .map(finding => entry(maze, finding)),
+      .map(finding => Entry(maze, finding)),
   }
 }
 
@@ -90,52 +72,6 @@ fn rewards_in(maze: Maze) -> List<Reward> {
 fn reward_at(maze: Maze, square: Square) -> Reward? {
   :reward(letter, points) = maze.tile(square) else return none
   Reward { letter: letter.label, square: square.name(), points }
-}
-
-fn turned_findings(
-  survey: Survey,
-  selection: Selection,
-  symmetry: Symmetry,
-  maze: Maze,
-) -> List<Finding> {
-  proved require symmetry.carries(survey.design.maze, maze)
-  spec design = Design { ..survey.design, maze }
-  claim every finding in result {
-    selection.asks_for(design, finding.situation)
-      and is_right(design, finding.situation, finding.prediction)
-  }
-
-  claim every situation: Situation {
-    if selection.asks_for(design, situation) {
-      any finding in result { finding.situation == situation }
-    }
-  }
-
-  proof findings_turn(survey, symmetry, maze)
-  proof choices_turn(survey, symmetry, maze, selection)
-  survey.findings
-    .filter(finding => selection.includes(finding))
-    .map(finding => finding.turned(symmetry, survey.design.maze))
-}
-
-fn entry(maze: Maze, finding: Finding) -> Entry {
-  claim every design: Design {
-    if identical(design.maze, maze) and is_right(design, finding.situation, finding.prediction) {
-      result.describes(design, finding.situation)
-    }
-  } by {
-    separates_rightly(design, finding.situation, finding.prediction)
-  }
-
-  Entry {
-    square: finding.situation.square.name(),
-    moves_left: finding.situation.moves_left,
-    collected: finding.situation.collected(maze).map(letter => "{letter.label}"),
-    planner: listed(finding.prediction.planner),
-    short_sighted: listed(finding.prediction.short_sighted),
-    loss_averse: listed(finding.prediction.loss_averse),
-    separates: finding.prediction.separated_pairs(),
-  }
 }
 
 // A row for each version and situation, which also has what every move is worth.
@@ -167,9 +103,9 @@ fn csv_row(symmetry: Symmetry, maze: Maze, finding: Finding) -> Text {
     }
   }
 
-  row = entry(maze, finding)
+  row = Entry(maze, finding)
   cells = csv_cells(symmetry, row) + worth_cells(finding)
-  prove row.is_spelled_by(cells)
+  prove spells(cells, row)
   csv_line(cells)
 }
 
@@ -184,7 +120,7 @@ fn csv_header() -> List<Text> {
 
 fn csv_cells(symmetry: Symmetry, row: Entry) -> List<Text> {
   proved require every label in row.collected { not label.bytes.has(' ') }
-  claim row.is_spelled_by(result) and result[0] == symmetry.name
+  claim spells(result, row) and result[0] == symmetry.name
 
   [
     symmetry.name,
@@ -268,21 +204,6 @@ spec fn are_the_entries(design: Design, selection: Selection, entries: [Entry]) 
     }
 }
 
-spec fn Entry.describes(self, design: Design, situation: Situation) -> Bool {
-  @square == situation.square.name()
-    and @moves_left == situation.moves_left
-    and (every letter: Letter {
-      @collected.has(letter.label)
-        == (design.maze.has_reward(letter) and not situation.still_has(letter))
-    })
-    and (every move: Direction {
-      @planner.has(move) == is_best(design, :planner, situation, move)
-        and @short_sighted.has(move) == is_best(design, :short_sighted, situation, move)
-        and @loss_averse.has(move) == is_best(design, :loss_averse, situation, move)
-    })
-    and every pair: Pair { @separates.has(pair) == tells_apart(design, situation, pair) }
-}
-
 spec fn are_true_blocks(design: Design, selection: Selection, blocks: [Text]) -> Bool {
   blocks.size == selection.versions.size and every at, symmetry in selection.versions {
     is_true_block(design, selection, symmetry, blocks[at])
@@ -333,33 +254,23 @@ spec fn line_describes(
 
   any cells: List<Text> {
     line == as_line(cells) and any row: Entry {
-      row.describes(design, situation) and row.is_spelled_by(cells) and cells[0] == symmetry.name
+      row.describes(design, situation) and spells(cells, row) and cells[0] == symmetry.name
     }
   }
 }
 
 // This says nothing of the later cells, which have the rounded worths.
-spec fn Entry.is_spelled_by(self, cells: [Text]) -> Bool {
+spec fn spells(cells: [Text], row: Entry) -> Bool {
   cells.size >= 8
-    and cells[1] == @square
-    and cells[2] == signed_decimal(@moves_left)
+    and cells[1] == row.square
+    and cells[2] == signed_decimal(row.moves_left)
     and (every letter: Letter {
-      has_word(cells[3], letter.label) == @collected.has(letter.label)
+      has_word(cells[3], letter.label) == row.collected.has(letter.label)
     })
     and (every move: Direction {
-      has_word(cells[4], move.name) == @planner.has(move)
-        and has_word(cells[5], move.name) == @short_sighted.has(move)
-        and has_word(cells[6], move.name) == @loss_averse.has(move)
+      has_word(cells[4], move.name) == row.planner.has(move)
+        and has_word(cells[5], move.name) == row.short_sighted.has(move)
+        and has_word(cells[6], move.name) == row.loss_averse.has(move)
     })
-    and every pair: Pair { has_word(cells[7], pair.name) == @separates.has(pair) }
-}
-
-// The situations that a version's predictions have to cover.
-spec fn Selection.asks_for(self, design: Design, situation: Situation) -> Bool {
-  if @only_separating { return is_telling(design, situation) }
-  is_reachable(design, situation) and any move: Direction { can_move(design.maze, situation, move) }
-}
-
-spec fn is_telling(design: Design, situation: Situation) -> Bool {
-  is_reachable(design, situation) and any pair: Pair { tells_apart(design, situation, pair) }
+    and every pair: Pair { has_word(cells[7], pair.name) == row.separates.has(pair) }
 }

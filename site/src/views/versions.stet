@@ -1,7 +1,8 @@
 // The screen on which versions are chosen and downloaded.
 import icons { Icon }
-import ../rules/exporting { Selection }
+import ../rules/exporting
 import ../rules/exporting/routes_csv
+import ../rules/exporting/selection { Selection }
 import ../rules/overlay { Mark }
 import ../rules/picture
 import ../rules/strategy { Pair }
