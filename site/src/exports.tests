@@ -4,6 +4,7 @@ import ./reading { load_example, only_met, open_design, open_file, ring_design, 
 import ./rules/design { Design }
 import ./rules/examples { Example }
 import ./rules/exporting
+import ./rules/exporting/predictions_csv
 import ./rules/exporting/routes_csv
 import ./rules/exporting/selection { Selection }
 import ./rules/notation { drawn }
@@ -100,7 +101,7 @@ test "each download is just what the rules write for the latest design" {
   expect tab.downloads().size == 6
   suffix = if only_separating { "-separating" } else { "" }
   expect files.get("mazes{suffix}.json") == exporting.to_json(survey, selection)
-  expect files.get("predictions{suffix}.csv") == exporting.to_csv(survey, selection)
+  expect files.get("predictions{suffix}.csv") == predictions_csv.write(survey, selection)
   expect files.get("routes.csv") == routes_csv.write(survey, selection.versions)
   for symmetry in selection.versions {
     expect files.get("maze-{symmetry.name}.svg")

@@ -1,6 +1,7 @@
 // The screen on which versions are chosen and downloaded.
 import icons { Icon }
 import ../rules/exporting
+import ../rules/exporting/predictions_csv
 import ../rules/exporting/routes_csv
 import ../rules/exporting/selection { Selection }
 import ../rules/overlay { Mark }
@@ -90,7 +91,10 @@ view Downloads(survey: Frozen<Survey>) {
     </Download>
     <Download
       label="Predictions (CSV)"
-      on.press={download("predictions{@suffix}.csv", exporting.to_csv(survey.value, @selection))}
+      on.press={download(
+        "predictions{@suffix}.csv",
+        predictions_csv.write(survey.value, @selection),
+      )}
     >
       "Best moves and what every move is worth, for your analysis."
     </Download>
