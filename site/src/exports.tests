@@ -3,12 +3,12 @@ import test_tabs { BrowserTab, becomes_true, css, open_tab, wait }
 import ./reading { load_example, only_met, open_design, open_file, ring_design, squares_with }
 import ./rules/design { Design }
 import ./rules/examples { Example }
-import ./rules/exporting
+import ./rules/exporting/mazes_json
+import ./rules/exporting/picture
 import ./rules/exporting/predictions_csv
 import ./rules/exporting/routes_csv
 import ./rules/exporting/selection { Selection }
 import ./rules/notation { drawn }
-import ./rules/picture
 import ./rules/survey { Survey }
 import ./rules/symmetry { Symmetry }
 
@@ -100,7 +100,7 @@ test "each download is just what the rules write for the latest design" {
   files = Map.of(tab.downloads(), file => (file.name, file.body.utf8_lossy()))
   expect tab.downloads().size == 6
   suffix = if only_separating { "-separating" } else { "" }
-  expect files.get("mazes{suffix}.json") == exporting.to_json(survey, selection)
+  expect files.get("mazes{suffix}.json") == mazes_json.write(survey, selection)
   expect files.get("predictions{suffix}.csv") == predictions_csv.write(survey, selection)
   expect files.get("routes.csv") == routes_csv.write(survey, selection.versions)
   for symmetry in selection.versions {

@@ -1,15 +1,15 @@
 // The screen on which versions are chosen and downloaded.
 import icons { Icon }
-import ../rules/exporting
+import ../rules/exporting/mazes_json
+import ../rules/exporting/picture
 import ../rules/exporting/predictions_csv
 import ../rules/exporting/routes_csv
 import ../rules/exporting/selection { Selection }
+import ../rules/maze { Maze }
 import ../rules/overlay { Mark }
-import ../rules/picture
 import ../rules/strategy { Pair }
 import ../rules/survey { Survey }
 import ../rules/symmetry { Symmetry }
-import ../rules/maze { Maze }
 import ./arrows { Arrows, Highlights }
 import ./board { Thumbnail }
 import ./tiles { Tokens }
@@ -85,7 +85,7 @@ view Downloads(survey: Frozen<Survey>) {
     <Download
       label="Mazes (JSON)"
       is_main={true}
-      on.press={download("mazes{@suffix}.json", exporting.to_json(survey.value, @selection))}
+      on.press={download("mazes{@suffix}.json", mazes_json.write(survey.value, @selection))}
     >
       "Each grid with its best moves, for your experiment. It can be opened here again."
     </Download>

@@ -1,14 +1,14 @@
 // mazes.json, which has the design, and is proved to be true of each version's own maze.
 import json { Json }
-import ./design { Design }
-import ./exporting/entry { Entry }
-import ./exporting/selection { Selection, choices_turn, is_telling, turned_findings }
-import ./grid { Square }
-import ./maze { Maze }
-import ./strategy { Pair }
-import ./survey { Survey, findings_turn }
-import ./symmetry { Symmetry }
-import ./trial { Situation }
+import ../design { Design }
+import ../grid { Square }
+import ../maze { Maze }
+import ../strategy { Pair }
+import ../survey { Survey, findings_turn }
+import ../symmetry { Symmetry }
+import ../trial { Situation }
+import ./entry { Entry }
+import ./selection { Selection, choices_turn, is_telling, turned_findings }
 
 data Bundle is Json { design: Design, only_separating: Bool, versions: List<Version> }
 data Reward { letter: Text, square: Text, points: Int }
@@ -22,7 +22,7 @@ data Version {
   predictions: List<Entry>,
 }
 
-pub fn to_json(survey: Survey, selection: Selection) -> Text {
+pub fn write(survey: Survey, selection: Selection) -> Text {
   claim any bundle: Bundle {
     bundle.is_true(survey.design, selection) and result == json.encode(bundle)
   }

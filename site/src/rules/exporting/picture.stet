@@ -1,8 +1,8 @@
 // A maze as a participant would see it, with no letters and no predictions.
 import markup
-import ./grid { Square }
-import ./maze { Maze, Tile }
-import ./symmetry { Symmetry }
+import ../grid { Square }
+import ../maze { Maze, Tile }
+import ../symmetry { Symmetry }
 
 const side = 80
 

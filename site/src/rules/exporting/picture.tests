@@ -1,5 +1,5 @@
-import ./notation { drawn }
-import ./samples { crowded_design }
+import ../notation { drawn }
+import ../samples { crowded_design }
 
 test "a picture has each tile in its place" {
   squares = to_svg(drawn("S . . A+5\n. # . .\n-2 . ~ .")).split_text("<g ").list()

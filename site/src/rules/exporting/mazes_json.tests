@@ -1,13 +1,13 @@
-import ./examples { Example }
-import ./exporting/expected { Row, expect_rows, fork, many_ties, words_of }
-import ./importing { design_in }
-import ./model { verdicts }
-import ./notation { drawn }
-import ./samples { Sketch, crowded_design, square }
-import ./strategy { Strategy }
+import ../examples { Example }
+import ../importing { design_in }
+import ../model { verdicts }
+import ../notation { drawn }
+import ../samples { Sketch, crowded_design, square }
+import ../strategy { Strategy }
+import ./expected { Row, expect_rows, fork, many_ties, words_of }
 
 test "the JSON has a version's maze, rewards and turned predictions" {
-  exported = to_json(Survey(fork), Selection { versions: [:rotated_90], only_separating: true })
+  exported = write(Survey(fork), Selection { versions: [:rotated_90], only_separating: true })
   expect exported
     == [
       `{"design":{"maze":["A+2 S . .","# # . .","# # # B+9"],`,
@@ -27,11 +27,11 @@ test "the JSON has a version's maze, rewards and turned predictions" {
 
 test "an exported design opens again, even without its original version" (sketch: Sketch) {
   design = Design { maze: sketch.maze(), move_limit: 2, slip: 7, lookahead: 3, loss_weight: 13 }
-  expect design_in(to_json(Survey(design), Selection { versions: [:mirrored] })) == design
+  expect design_in(write(Survey(design), Selection { versions: [:mirrored] })) == design
 }
 
 test "a file opens whatever its only_separating says, and so does an older one that has none" {
-  file = to_json(Survey(fork), Selection { versions: [:original] })
+  file = write(Survey(fork), Selection { versions: [:original] })
   field = `"only_separating":false,`
   expect file.contains(field)
   stated = each("", `"only_separating":true,`, `"only_separating":"some",`)
@@ -39,7 +39,7 @@ test "a file opens whatever its only_separating says, and so does an older one t
 }
 
 test "a tie of four moves is written in full" {
-  file = to_json(Survey(many_ties), Selection { versions: [:original] })
+  file = write(Survey(many_ties), Selection { versions: [:original] })
   for strategy in Strategy.all {
     expect file.contains("\"{strategy.name}" + `":["up","right","down","left"]`)
   }
@@ -55,7 +55,7 @@ test "a square is listed even if it separates only one pair" {
   survey = Survey(Design { maze, move_limit: 3, lookahead: 1 })
   expect Pair.all.filter(other => survey.separating([other]).has(maze.start)) == [pair]
 
-  file = json.decode<JsonFile>(to_json(survey, Selection { versions: [:original] }))
+  file = json.decode<JsonFile>(write(survey, Selection { versions: [:original] }))
   expect file.versions[0].separating_squares.has(maze.start.name())
 }
 
@@ -78,7 +78,7 @@ fn JsonVersion.word_at(self, name: Str) -> Text {
 }
 
 fn expect_true_json(design: Design, selection: Selection) {
-  file = json.decode<JsonFile>(to_json(Survey(design), selection))
+  file = json.decode<JsonFile>(write(Survey(design), selection))
   expect file.design == design and file.only_separating == selection.only_separating
   expect file.versions.map(written => written.name)
     == selection.versions.map(symmetry => "{symmetry.name}")
