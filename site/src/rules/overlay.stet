@@ -55,10 +55,8 @@ pub fn marks(survey: Survey, pairs: [Pair], scope: Scope = :all_play) -> Map<Squ
   }
 
   // No other square is highlighted.
-  claim every square, mark in result {
-    if mark.highlight != :plain {
-      survey.is_evidence(mark.finding, square, pairs) and scope.counts(mark.finding, pairs)
-    }
+  claim every _, mark in result {
+    if mark.highlight != :plain { scope.counts(mark.finding, pairs) }
   }
 
   // Just the reachable squares have marks, so just the others are drawn as out of reach, and each

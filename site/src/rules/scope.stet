@@ -1,4 +1,5 @@
-// Which situations count: all that can be reached, or only those that followers get into.
+// Which squares separate strategies. That depends on which situations count: all that can be
+// reached, or only those that followers get into.
 import ./design { Design }
 import ./follower { Followers, gets_into }
 import ./grid { Square }
@@ -16,6 +17,7 @@ fn Scope.includes(self, strategy: Strategy, finding: Finding) -> Bool {
 
 // The situation separates one of the pairs, and is in scope for one of that pair's own strategies.
 pub fn Scope.counts(self, finding: Finding, pairs: [Pair]) -> Bool {
+  claim if result { finding.separates_any(pairs) }
   claim if self is :all_play { result == finding.separates_any(pairs) }
 
   pairs.any(

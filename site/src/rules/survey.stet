@@ -1,4 +1,4 @@
-// The predictions for every reachable situation, and the squares where they disagree.
+// The predictions for every reachable situation.
 import ./choice { Compass, has_any }
 import ./design { Design }
 import ./grid { Direction, Square }
@@ -54,22 +54,6 @@ pub type Survey { pub readonly design: Design, pub readonly findings: List<Findi
   claim are_in_order(@findings.map(finding => finding.situation))
   claim every finding in @findings { @design.maze.tile(finding.situation.square) != :wall }
   claim every finding in @findings { is_right(@design, finding.situation, finding.prediction) }
-
-// The squares that separate any of these pairs, each with the earliest situation in which it does.
-pub fn Survey.separating(self, pairs: [Pair]) -> Map<Square, Finding> {
-  claim every finding in @findings {
-    if finding.separates_any(pairs) { has_one_as_early(result, finding) }
-  }
-
-  claim every square, finding in result { @is_evidence(finding, square, pairs) }
-
-  @earliest(finding => finding.separates_any(pairs))
-}
-
-// The finding is one of this survey's, and shows that the square separates one of the pairs.
-pub spec fn Survey.is_evidence(self, finding: Finding, square: Square, pairs: [Pair]) -> Bool {
-  @has_at(finding, square) and finding.separates_any(pairs)
-}
 
 pub spec fn Survey.has_at(self, finding: Finding, square: Square) -> Bool {
   (any surveyed in @findings { identical(surveyed, finding) })

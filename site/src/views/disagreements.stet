@@ -1,5 +1,6 @@
 // Which squares separate each pair of strategies.
 import ../rules/meeting { Meeting }
+import ../rules/scope { Scope }
 import ../rules/strategy { Pair, Strategy }
 import ../rules/survey { Survey }
 import ../state/analysis
@@ -78,18 +79,19 @@ view Chance(strategy: Strategy, meeting: Meeting?) {
   </span>
 }
 
-// What to try next, while some pair can't be told apart.
+// What to try next, while some pair can't be told apart. Unlike the counts, this goes by all play
+// even with the switch on, since it's about what the maze lacks, and not about where followers go.
 fn advice(survey: Survey) -> Text? {
   if not survey.design.maze.has_any_reward() {
     return "Paint a reward, so that there's something to plan for."
   }
 
   if survey.findings.size == 1 { return "The start is walled in. Erase a wall beside it." }
-  if survey.separating([:planner_vs_short_sighted]).size == 0 {
+  if Scope.all_play.separating(survey, [:planner_vs_short_sighted]).size == 0 {
     return "Try a small reward in sight and a large one beyond it, with too few moves for both."
   }
 
-  if survey.separating([:planner_vs_loss_averse]).size == 0 {
+  if Scope.all_play.separating(survey, [:planner_vs_loss_averse]).size == 0 {
     return "Try a penalty on the way to the best reward, or beside slippery floor."
   }
 

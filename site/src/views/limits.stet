@@ -2,6 +2,7 @@
 // with the switch on, a pair's lower chance.
 import ../rules/design { Design }
 import ../rules/meeting { Meeting }
+import ../rules/scope { Scope }
 import ../rules/strategy { Pair }
 import ../rules/trial { MoveLimit, max_moves }
 import ../state/analysis
@@ -33,7 +34,7 @@ pub view Limits() {
         chances = await analysis.chances_in_turn(survey, @pair)
         @bars.push(:chance(chances.lower()))
       } else {
-        @bars.push(:squares(survey.separating(analysis.pairs).size))
+        @bars.push(:squares(Scope.all_play.separating(survey, analysis.pairs).size))
       }
 
       await sleep(1ms)

@@ -3,6 +3,7 @@ import json { Json }
 import ../design { Design }
 import ../grid { Square }
 import ../maze { Maze }
+import ../scope { Scope }
 import ../strategy { Pair }
 import ../survey { Survey, findings_turn }
 import ../symmetry { Symmetry }
@@ -56,7 +57,7 @@ fn separating_names(survey: Survey, symmetry: Symmetry, maze: Maze) -> List<Text
 
   proof findings_turn(survey, symmetry, maze)
   proof choices_turn(survey, symmetry, maze, Selection { versions: [], only_separating: true })
-  survey.separating(Pair.all)
+  Scope.all_play.separating(survey, Pair.all)
     .map((square, _) => symmetry.square(survey.design.maze, square).name())
     .sorted()
 }

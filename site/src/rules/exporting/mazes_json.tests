@@ -53,7 +53,8 @@ test "a square is listed even if it separates only one pair" {
   )
   maze = drawn("{corridor}\n# # # # # #\n# # # # # #")
   survey = Survey(Design { maze, move_limit: 3, lookahead: 1 })
-  expect Pair.all.filter(other => survey.separating([other]).has(maze.start)) == [pair]
+  expect Pair.all.filter(other => Scope.all_play.separating(survey, [other]).has(maze.start))
+    == [pair]
 
   file = json.decode<JsonFile>(write(survey, Selection { versions: [:original] }))
   expect file.versions[0].separating_squares.has(maze.start.name())
