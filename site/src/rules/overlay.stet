@@ -94,114 +94,53 @@ pub fn marks(survey: Survey, pairs: [Pair], scope: Scope = :all_play) -> Map<Squ
 
   arrivals = survey.earliest(_ => true)
   choices = survey.earliest(finding => scope.has_choice(finding))
-  var marks = Map<Square, Mark>()
-  for square, arrival in arrivals {
-    invariant every other: Square {
-      if arrivals.get(other) is some(first) and not _rest.has(other) {
-        identical(
-          marks.get(other),
-          some(Mark {
-            finding: choices.get(other) else first,
-            highlight: :plain,
-            has_arrows: choices.has(other),
-          }),
-        )
-      } else {
-        not marks.has(other)
-      }
-    }
-
-    marks[square] = Mark {
-      finding: choices.get(square) else arrival,
-      highlight: :plain,
-      has_arrows: choices.has(square),
-    }
-  }
-
   separating = scope.separating(survey, pairs)
   prove every _, finding in separating { scope.has_choice(finding) } by {
     separates_rightly(survey.design, finding.situation, finding.prediction)
   }
 
-  spec plain = marks
-  for square, finding in separating {
+  var marks = Map<Square, Mark>()
+  for square, arrival in arrivals {
     invariant every other: Square {
-      if separating.get(other) is some(evidence) and not _rest.has(other) {
+      if arrivals.get(other) is some(first) and not _rest.has(other) {
         marks.get(other) is some(mark)
-          and identical(mark.finding, evidence)
-          and mark.highlight != :plain
-          and mark.has_arrows
-          and not mark.depends_on_rewards
-          and (mark.highlight == :direct)
-            == (arrivals.get(other)?.situation.moves_left == evidence.situation.moves_left)
+          and identical(mark, mark_for(survey, first, choices.get(other), separating.get(other)))
       } else {
-        identical(marks.get(other), plain.get(other))
+        not marks.has(other)
       }
     }
 
-    is_direct = arrivals.get(square)?.situation.moves_left == finding.situation.moves_left
-    marks[square] = Mark { finding, highlight: if is_direct { :direct } else { :detour } }
+    marks[square] = mark_for(survey, arrival, choices.get(square), separating.get(square))
   }
 
-  note_dependence(edit marks, survey)
   marks
 }
 
-fn note_dependence(edit marks: Map<Square, Mark>, survey: Survey) {
-  proved require every square, mark in marks {
-    survey.has_at(mark.finding, square) and not mark.depends_on_rewards
-  }
-
-  proved require every _, mark in marks { not mark.has_arrows or mark.finding.is_choice() }
-
-  claim every square: Square {
-    if (old marks).get(square) is some(before) {
-      marks.get(square) is some(mark)
-        and mark.looks_like(before)
-        and mark.depends_on_rewards
-          == (mark.has_arrows and differ_at(survey, square, mark.finding.situation.moves_left))
-    } else {
-      not marks.has(square)
-    }
-  }
-
-  for at, finding in survey.findings {
-    invariant every square: Square {
-      if (old marks).get(square) is some(before) {
-        marks.get(square) is some(mark)
-          and mark.looks_like(before)
-          and mark.depends_on_rewards == any other in survey.findings[..at] { before.hides(other) }
-      } else {
-        not marks.has(square)
-      }
-    }
-
-    if edit marks.get(finding.situation.square) is some(mark) and mark.hides(finding) {
-      mark.depends_on_rewards = true
-    }
-  }
-
-  prove every square, mark in old marks {
-    (any finding in survey.findings { mark.hides(finding) })
-      == (mark.has_arrows and differ_at(survey, square, mark.finding.situation.moves_left))
-  } by {
-    hides_if_they_differ(survey, square, mark)
+// One square's mark, from its earliest situation, its earliest choice that's in scope, and its
+// earliest situation that counts, which makes it gold.
+fn mark_for(survey: Survey, arrival: Finding, choice: read Finding?, gold: read Finding?) -> Mark {
+  shown = gold
+    else choice
+    else return Mark { finding: arrival, highlight: :plain, has_arrows: false }
+  is_direct = shown.situation.moves_left == arrival.situation.moves_left
+  Mark {
+    finding: shown,
+    highlight: if gold is none { :plain } else if is_direct { :direct } else { :detour },
+    depends_on_rewards: hides_other_arrows(survey, shown),
   }
 }
 
-spec fn Mark.looks_like(self, other: Mark) -> Bool {
-  identical(@finding, other.finding)
-    and @highlight == other.highlight
-    and @has_arrows == other.has_arrows
-}
+// Some choice on the same square, with as many moves left, has other arrows than the one shown.
+fn hides_other_arrows(survey: Survey, shown: Finding) -> Bool {
+  claim if survey.has_at(shown, shown.situation.square) and shown.is_choice() {
+    result == differ_at(survey, shown.situation.square, shown.situation.moves_left)
+  }
 
-// The finding would put other arrows on the mark's square, with as many moves left.
-fn Mark.hides(self, finding: Finding) -> Bool {
-  @has_arrows
-    and finding.situation.square == @finding.situation.square
-    and finding.situation.moves_left == @finding.situation.moves_left
-    and finding.is_choice()
-    and finding.prediction != @finding.prediction
+  survey.with_moves_left(shown.situation.moves_left).any(
+    other => other.situation.square == shown.situation.square
+      and other.is_choice()
+      and other.prediction != shown.prediction
+  )
 }
 
 // What the switch, "Only what strategies meet", does to the gold.

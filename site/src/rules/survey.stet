@@ -97,6 +97,13 @@ pub fn Survey.earliest(self, passes: fn(Finding) -> Bool) -> Map<Square, Finding
   found
 }
 
+// The earliest findings come first, so these are together.
+pub fn Survey.with_moves_left(self, moves_left: Int) -> [Finding] {
+  start = @findings.partition_point(finding => finding.situation.moves_left > moves_left)
+  end = @findings.partition_point(finding => finding.situation.moves_left >= moves_left)
+  @findings[start..end]
+}
+
 pub fn Survey.choices_at(self, square: Square) -> List<Finding> {
   @findings.filter(finding => finding.situation.square == square and finding.is_choice())
 }

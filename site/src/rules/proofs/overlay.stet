@@ -1,15 +1,6 @@
 // The lemmas behind the claims on which squares depend on the rewards collected.
 part of overlay
 
-// It's enough to compare each choice with the one that's shown.
-proof fn hides_if_they_differ(survey: Survey, square: Square, mark: Mark) {
-  require survey.has_at(mark.finding, square)
-  require not mark.has_arrows or mark.finding.is_choice()
-
-  claim (any finding in survey.findings { mark.hides(finding) })
-    == (mark.has_arrows and differ_at(survey, square, mark.finding.situation.moves_left))
-}
-
 // Each of the one survey's findings is in the other, turned, and the other has no more.
 proof fn surveys_turn(survey: Survey, symmetry: Symmetry, turned: Survey) {
   require is_version(survey, symmetry, turned)
