@@ -1,6 +1,6 @@
 // The figures in the page tests were worked out by hand, or by a separate solver.
 import test_tabs { css, open_tab, role }
-import ./reading { arrows_on, squares_with }
+import ./helpers/reading { arrows_on, squares_with }
 
 with test_tabs
 

@@ -1,6 +1,7 @@
 // The chances of meeting a separating choice, and the trials needed.
 import test_tabs { BrowserTab, css, open_tab, wait }
-import ./reading { chances_shown, load_example, only_met }
+import ./helpers/driving { load_example, only_met }
+import ./helpers/reading { chances_shown }
 
 with test_tabs
 

@@ -1,7 +1,8 @@
 // No claim says what a view draws, so these read whole boards back, and compare them with the
 // proved marks.
 import test_tabs { BrowserTab, css, open_tab }
-import ./reading { arrows_on, load_example, only_met, paint, squares_with }
+import ./helpers/driving { load_example, only_met, paint }
+import ./helpers/reading { arrows_on, squares_with }
 import ./rules/choice { listed }
 import ./rules/design { Design }
 import ./rules/examples { Example }

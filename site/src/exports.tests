@@ -1,6 +1,8 @@
 import json { Json }
 import test_tabs { BrowserTab, becomes_true, css, open_tab, wait }
-import ./reading { load_example, only_met, open_design, open_file, ring_design, squares_with }
+import ./helpers/designs { ring_design }
+import ./helpers/driving { load_example, only_met, open_design, open_file }
+import ./helpers/reading { squares_with }
 import ./rules/design { Design }
 import ./rules/examples { Example }
 import ./rules/exporting/mazes_json

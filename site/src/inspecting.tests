@@ -1,6 +1,8 @@
 import json
 import test_tabs { becomes_true, css, open_tab }
-import ./reading { fork_design, load_example, open_design, paint, squares_with }
+import ./helpers/designs { fork_design }
+import ./helpers/driving { load_example, open_design, paint }
+import ./helpers/reading { squares_with }
 import ./rules/choice { listed }
 import ./rules/grid { Direction }
 import ./rules/samples { crowded_design }

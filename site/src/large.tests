@@ -1,5 +1,5 @@
 import test_tabs { becomes_true, css, open_tab }
-import ./reading { chances_shown }
+import ./helpers/reading { chances_shown }
 
 with test_tabs
 

@@ -1,7 +1,9 @@
 // The marks in a square's corners: the ◆ where its arrows aren't the same for every set of rewards
 // collected, and the moves left that they're for.
 import test_tabs { BoundingBox, becomes_true, css, open_tab }
-import ./reading { arrows_on, load_example, moves_shown, open_design, ring_design, squares_with }
+import ./helpers/designs { ring_design }
+import ./helpers/driving { load_example, open_design }
+import ./helpers/reading { arrows_on, moves_shown, squares_with }
 import ./rules/examples { Example }
 import ./rules/samples { square }
 import ./rules/symmetry { Symmetry }

@@ -1,6 +1,8 @@
 // A file opens with just the settings that it states, or she's told what to correct.
 import test_tabs { css, open_tab }
-import ./reading { open_file, ring_file, squares_with }
+import ./helpers/designs { ring_file }
+import ./helpers/driving { open_file }
+import ./helpers/reading { squares_with }
 
 with test_tabs
 

@@ -1,5 +1,6 @@
 import test_tabs { BoundingBox, BrowserTab, css, open_tab }
-import ./reading { arrows_on, paint, point_to, squares_with }
+import ./helpers/driving { paint, point_to }
+import ./helpers/reading { arrows_on, squares_with }
 
 with test_tabs
 

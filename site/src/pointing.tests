@@ -2,7 +2,8 @@
 import json
 import random
 import test_tabs { BoundingBox, BrowserTab, css, open_tab, role, wait }
-import ./reading { load_example, only_met, open_design, squares_with }
+import ./helpers/driving { load_example, only_met, open_design }
+import ./helpers/reading { squares_with }
 import ./rules/design { Design }
 import ./rules/examples { Example }
 import ./rules/grid { Direction, Square }

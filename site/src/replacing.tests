@@ -1,7 +1,9 @@
 // An example or a file takes the place of her own work only if she agrees.
 import json
 import test_tabs { BrowserTab, css, open_tab }
-import ./reading { load_example, open_file, ring_design, ring_file, squares_with }
+import ./helpers/designs { ring_design, ring_file }
+import ./helpers/driving { load_example, open_file }
+import ./helpers/reading { squares_with }
 import ./rules/design { Design }
 import ./rules/examples { Example }
 

@@ -1,5 +1,7 @@
 import test_tabs { BrowserTab, becomes_true, css, open_tab, wait }
-import ./reading { load_example, paint, point_to, ring_design, squares_with }
+import ./helpers/designs { ring_design }
+import ./helpers/driving { load_example, paint, point_to }
+import ./helpers/reading { squares_with }
 
 with test_tabs
 

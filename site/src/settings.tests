@@ -1,5 +1,6 @@
 import test_tabs { css, open_tab, wait }
-import ./reading { arrows_on, load_example, squares_with }
+import ./helpers/driving { load_example }
+import ./helpers/reading { arrows_on, squares_with }
 
 with test_tabs
 

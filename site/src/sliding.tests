@@ -1,8 +1,8 @@
 // Key presses on a slider act as one drag.
 import json
 import random
-import test_tabs { BrowserTab, css, open_tab }
-import ./reading { squares_with }
+import test_tabs { BrowserTab, open_tab }
+import ./helpers/reading { squares_with }
 import ./rules/design { Design }
 import ./rules/examples { Example }
 

@@ -1,8 +1,7 @@
 // The switch, "Only what strategies meet".
 import test_tabs { BrowserTab, becomes_true, css, open_tab, role, wait }
-import ./reading {
-  arrows_on, chances_shown, load_example, moves_shown, only_met, open_design, paint, squares_with,
-}
+import ./helpers/driving { load_example, only_met, open_design, paint }
+import ./helpers/reading { arrows_on, chances_shown, moves_shown, squares_with }
 import ./rules/examples { Example }
 
 with test_tabs

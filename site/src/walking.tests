@@ -1,5 +1,7 @@
 import test_tabs { BrowserTab, css, open_tab }
-import ./reading { arrows_on, fork_design, load_example, open_design, point_to, squares_with }
+import ./helpers/designs { fork_design }
+import ./helpers/driving { load_example, open_design, point_to }
+import ./helpers/reading { arrows_on, squares_with }
 
 with test_tabs
 
