@@ -1,7 +1,7 @@
 // No claim says what a view draws, so these read whole boards back, and compare them with the
 // proved marks.
 import test_tabs { BrowserTab, css, open_tab }
-import ./helpers/driving { load_example, only_met, paint }
+import ./helpers/driving { load_example, only_met, open_design, paint }
 import ./helpers/reading { arrows_on, squares_with }
 import ./rules/choice { listed }
 import ./rules/design { Design }
@@ -123,8 +123,7 @@ fn placements(tab: BrowserTab, strategy: Strategy) -> Text {
 }
 
 test "in a four-way tie, each arrow points its own way and has its own place" {
-  tab = open_tab("/")
-  tab.store(:local, "design", `{"move_limit":1,"maze":[". . . A+1",". . S .",". . . ."]}`)
+  tab = open_design(`{"move_limit":1,"maze":[". . . A+1",". . S .",". . . ."]}`)
   expect Strategy.all.map(strategy => placements(tab, strategy)) == [
     "(-18 -36)(0), (36 -18)(90), (-18 36)(180), (-36 -18)(270)",
     "(0 -36)(0), (36 0)(90), (0 36)(180), (-36 0)(270)",

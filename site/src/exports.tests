@@ -2,7 +2,7 @@ import json { Json }
 import test_tabs { BrowserTab, becomes_true, css, open_tab, wait }
 import ./helpers/designs { ring_design }
 import ./helpers/driving { load_example, only_met, open_design, open_file }
-import ./helpers/reading { squares_with }
+import ./helpers/reading { saved_design, squares_with }
 import ./rules/design { Design }
 import ./rules/examples { Example }
 import ./rules/exporting/mazes_json
@@ -143,7 +143,8 @@ test "a partial export says so in its name and its JSON, and opens like a full o
   for file in [files[0], files[4]] {
     load_example(tab, "Thin ice")
     open_file(tab, file.text())
-    expect json.decode<Design>(tab.stored(:local, "design") else "") == Example.three_roads.design()
+    expect tab.stored(:local, "design") is not none
+    expect saved_design(tab) == Example.three_roads.design()
   }
 }
 

@@ -104,9 +104,8 @@ test "the inspector opens on the situation that the board shows" {
 
 // Up and left are sure to win the point. Down fails to about twice in a billion trials.
 test "a move that falls short by less than a millionth doesn't look tied with the best" {
-  tab = open_tab("/")
   maze = `"maze":[". ~ ~","# . .","A+1 . S",". ~ ~"]`
-  tab.store(:local, "design", `{"move_limit":12,"slip_tenths":2,` + maze + `}`)
+  tab = open_design(`{"move_limit":12,"slip_tenths":2,` + maze + `}`)
   expect tab.texts(css(".worth"))[..4] == ["1.00", "·", "≈1.00", "1.00"]
   expect tab.has_text(css("#inspector"), "≈ falls short of the best by less than a millionth.")
   load_example(tab, "Three roads")
@@ -115,9 +114,8 @@ test "a move that falls short by less than a millionth doesn't look tied with th
 }
 
 test "a tiny loss doesn't look tied with nothing" {
-  tab = open_tab("/")
   maze = `"maze":["S . ~ -6","F+7 . -4 A+3","# -8 C+9 -5","~ -1 . .",". ~ . D+8"]`
-  tab.store(:local, "design", `{"move_limit":8,"slip_tenths":1,` + maze + `}`)
+  tab = open_design(`{"move_limit":8,"slip_tenths":1,` + maze + `}`)
   tab.press_in(css("#maze"), "right")
   tab.type("Situation", "5 moves left, F collected")
   expect tab.texts(css(".worth"))[8..] == ["·", "−0.0001", "0.0000", "0.0000"]
@@ -139,8 +137,7 @@ test "a move's worth reads like the best one's just when they tie" (seed: u32) {
     if tile is :reward(:b | :c, _) | :penalty(1..=6) { design.maze.paint(square, :ice, 1) }
   }
 
-  tab = open_tab("/")
-  tab.store(:local, "design", json.encode(design))
+  tab = open_design(json.encode(design))
   expect becomes_true(10s, () => not tab.is_visible("Working out the predictions…"))
   for finding in Survey(design).choices_at(design.maze.start) {
     tab.type("Situation", wording.situation(design.maze, finding.situation))

@@ -1,5 +1,5 @@
-import test_tabs { BoundingBox, BrowserTab, css, open_tab }
-import ./helpers/driving { paint, point_to }
+import test_tabs { BoundingBox, css, open_tab }
+import ./helpers/driving { click_at, open_design, paint, point_to }
 import ./helpers/reading { arrows_on, squares_with }
 
 with test_tabs
@@ -85,8 +85,7 @@ test "another tab's work shows here, and can't be undone from here" {
 }
 
 test "a saved design that's damaged gives way to the first example" {
-  tab = open_tab("/")
-  tab.store(:local, "design", `{"maze":["S . .",". ."]}`)
+  tab = open_design(`{"maze":["S . .",". ."]}`)
   tab.reload()
   expect squares_with(tab, ".wall") == first_walls
 }
@@ -136,10 +135,12 @@ test "a touch that's interrupted paints nothing" {
   expect squares_with(tab, ".wall") == first_walls
 }
 
+fn middle(box: BoundingBox) -> (F64, F64) { (box.x + box.width / 2.0, box.y + box.height / 2.0) }
+
 test "a click on a column's letter doesn't paint over the reward below it" {
   tab = open_tab("/")
   tab.click("Wall")
-  press_at(tab, tab.bounding_box(css("#maze > g > text", text: "a")))
+  click_at(tab, middle(tab.bounding_box(css("#maze > g > text", text: "a"))))
   expect squares_with(tab, ".reward") == "a1 g2 d5" and tab.is_disabled("Undo")
 }
 
@@ -147,27 +148,17 @@ test "a click paints the square that it's on, and nothing if it's beside the boa
   set_time_limit(120s)
   tab = open_tab("/")
   tab.click("Slippery")
-  for label in tab.bounding_boxes(css("#maze > g > text")) { press_at(tab, label) }
+  for label in tab.bounding_boxes(css("#maze > g > text")) { click_at(tab, middle(label)) }
   expect tab.is_disabled("Undo")
 
   // Just outside each corner of the board, and then just inside.
   board = tab.bounding_box(css("#maze"))
   for inset in [-10.0, 10.0] {
     for y in [board.y + inset, board.y + board.height - inset] {
-      for x in [board.x + inset, board.x + board.width - inset] {
-        press_at(tab, BoundingBox { x, y, width: 0.0, height: 0.0 })
-      }
+      for x in [board.x + inset, board.x + board.width - inset] { click_at(tab, (x, y)) }
     }
 
     expect squares_with(tab, ".ice")
       == if inset < 0.0 { "f1 f2 f3" } else { "a1 f1 g1 f2 f3 a5 g5" }
   }
-}
-
-// Clicks whatever is in the middle of this part of the window.
-fn press_at(tab: BrowserTab, box: BoundingBox) {
-  app = tab.bounding_box(css(".app"))
-  tab.point_at(css(".app"), box.x + box.width / 2.0 - app.x, box.y + box.height / 2.0 - app.y)
-  tab.pointer_down()
-  tab.pointer_up()
 }

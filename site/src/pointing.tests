@@ -2,9 +2,8 @@
 import json
 import random
 import test_tabs { BoundingBox, BrowserTab, css, open_tab, role, wait }
-import ./helpers/driving { load_example, only_met, open_design }
-import ./helpers/reading { squares_with }
-import ./rules/design { Design }
+import ./helpers/driving { load_example, move_mouse, only_met, open_design }
+import ./helpers/reading { saved_design, squares_with }
 import ./rules/examples { Example }
 import ./rules/grid { Direction, Square }
 import ./rules/samples { crowded_design, square }
@@ -18,12 +17,6 @@ fn board(tab: BrowserTab) -> BoundingBox { tab.bounding_box(css("#maze")) }
 fn middle_of(board: BoundingBox, name: Str, columns: Int = 7) -> (F64, F64) {
   side = board.width / F64(columns)
   (board.x + (F64(square(name).x) + 0.5) * side, board.y + (F64(square(name).y) + 0.5) * side)
-}
-
-// Unlike `point_to`, this doesn't follow the board if it moves.
-fn move_mouse(tab: BrowserTab, spot: (F64, F64)) {
-  app = tab.bounding_box(css(".app"))
-  tab.point_at(css(".app"), spot.0 - app.x, spot.1 - app.y)
 }
 
 // The board mustn't move, either before the figures are worked out or after.
@@ -52,13 +45,9 @@ fn scroll_to_bottom(tab: BrowserTab) {
   expect board(tab).y < top
 }
 
-fn open_in_window(width: Int, height: Int, controls: [Str]) -> BrowserTab {
+fn open_in_window(width: Int, height: Int) -> BrowserTab {
   tab = open_tab("/")
   tab.resize(width, height)
-  for control in controls {
-    if control == "The orchard" { load_example(tab, control) } else { tab.click(control) }
-  }
-
   tab
 }
 
@@ -68,7 +57,9 @@ test "on a laptop that's scrolled to the chart, Wall paints just what's pointed 
   set_time_limit(120s)
   (width, height) = each((1366, 650), (1280, 720), (1536, 730))
   gesture = each(Gesture.all)
-  tab = open_in_window(width, height, ["The orchard", "Wall"])
+  tab = open_in_window(width, height)
+  load_example(tab, "The orchard")
+  tab.click("Wall")
   scroll_to_bottom(tab)
   before = board(tab)
   match gesture {
@@ -90,7 +81,8 @@ test "on a laptop that's scrolled to the chart, Wall paints just what's pointed 
 
 test "so it does with the switch on" {
   set_time_limit(120s)
-  tab = open_in_window(1366, 650, [only_met, "Wall"])
+  tab = open_in_window(1366, 650)
+  for control in [only_met, "Wall"] { tab.click(control) }
   scroll_to_bottom(tab)
   shaky_click(tab, middle_of(board(tab), "c2"))
   expect squares_with(tab, ".wall") == "d1 a2 b2 c2 d2 b4 c4 e4 g4 c5"
@@ -98,7 +90,8 @@ test "so it does with the switch on" {
 
 test "inspecting a wall, and then the start, leaves the board where it was" {
   set_time_limit(120s)
-  tab = open_in_window(1366, 650, ["The orchard"])
+  tab = open_in_window(1366, 650)
+  load_example(tab, "The orchard")
   scroll_to_bottom(tab)
   before = board(tab)
   for name in ["b2", "d4"] {
@@ -147,14 +140,15 @@ test "in any window, however it's scrolled, a stroke changes just its squares an
       }
     }
 
-    expect json.decode<Design>(tab.stored(:local, "design") else "") == design
+    expect saved_design(tab) == design
   }
 }
 
 // The inspector is short for a wall, so the page grows after the press, and shrinks on Escape.
 test "nor does the board move if she has scrolled further since she pressed" {
   set_time_limit(120s)
-  tab = open_in_window(1366, 650, ["The orchard"])
+  tab = open_in_window(1366, 650)
+  load_example(tab, "The orchard")
   drag_through(tab, [middle_of(board(tab), "b4")])
   tab.press("p")
   tab.pointer_down()
@@ -169,7 +163,8 @@ test "nor does the board move if she has scrolled further since she pressed" {
 
 test "the room that's kept goes when she scrolls up, or changes the screen" {
   set_time_limit(120s)
-  tab = open_in_window(1366, 650, ["The orchard"])
+  tab = open_in_window(1366, 650)
+  load_example(tab, "The orchard")
   scroll_to_bottom(tab)
   shaky_click(tab, middle_of(board(tab), "b2"))
   expect spare_room(tab) > 0.0
@@ -188,7 +183,8 @@ fn spare_room(tab: BrowserTab) -> F64 {
 
 test "a click on the Walk screen's board doesn't move it, even as the trial ends" {
   set_time_limit(120s)
-  tab = open_in_window(1366, 400, ["Walk", "Show predictions"])
+  tab = open_in_window(1366, 400)
+  for control in ["Walk", "Show predictions"] { tab.click(control) }
   scroll_to_bottom(tab)
   for name in ["d4", "d5", "d4", "d5", "d4"] {
     drag_through(tab, [middle_of(board(tab), name)])

@@ -3,7 +3,7 @@ import json
 import test_tabs { BrowserTab, css, open_tab }
 import ./helpers/designs { ring_design, ring_file }
 import ./helpers/driving { load_example, open_file }
-import ./helpers/reading { squares_with }
+import ./helpers/reading { saved_design, squares_with }
 import ./rules/design { Design }
 import ./rules/examples { Example }
 
@@ -80,10 +80,6 @@ fn live_through(tab: BrowserTab, past: Past) {
     :other_tab =>
       tab.store(:local, "design", json.encode(Design { ..saved_design(tab), move_limit: 4 }))
   }
-}
-
-fn saved_design(tab: BrowserTab) -> Design {
-  json.decode<Design>(tab.stored(:local, "design") else return Example.three_roads.design())
 }
 
 // Each design that Redo and then Undo lead to.

@@ -1,6 +1,6 @@
 import test_tabs { BrowserTab, becomes_true, css, open_tab, wait }
 import ./helpers/designs { ring_design }
-import ./helpers/driving { load_example, paint, point_to }
+import ./helpers/driving { grab_slider, load_example, open_design, paint, point_to }
 import ./helpers/reading { squares_with }
 
 with test_tabs
@@ -23,9 +23,7 @@ test "a slider's value is saved even if the touch is interrupted" {
 
 test "painting doesn't take back a slider that was held when the screen changed" {
   tab = open_tab("/")
-  box = tab.bounding_box("Move limit")
-  tab.point_at("Move limit", box.width - 2.0, box.height / 2.0)
-  tab.pointer_down()
+  grab_slider(tab, "Move limit", 0.98)
   for key in ["g", "e"] { tab.press(key) }
   tab.pointer_up()
   tab.click("Design")
@@ -126,8 +124,7 @@ test "however the saved design is damaged, she's told until a new one is saved" 
     ring_design.replace(`"lookahead":2`, `"lookahead":"2"`),
   )
   (is_reloaded, screen) = each((true, "Design"), (false, "Export"))
-  tab = open_tab("/")
-  tab.store(:local, "design", ring_design)
+  tab = open_design(ring_design)
   tab.click(screen)
   expect not tab.is_visible(unreadable)
 
@@ -143,8 +140,7 @@ test "however the saved design is damaged, she's told until a new one is saved" 
 }
 
 test "the board doesn't move under the brush when that message goes" {
-  tab = open_tab("/")
-  tab.store(:local, "design", "null")
+  tab = open_design("null")
   tab.click("Wall")
   point_to(tab, "a3")
   expect tab.is_visible(unreadable)

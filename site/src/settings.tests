@@ -1,5 +1,5 @@
 import test_tabs { css, open_tab, wait }
-import ./helpers/driving { load_example }
+import ./helpers/driving { drop_slider, grab_slider, load_example }
 import ./helpers/reading { arrows_on, squares_with }
 
 with test_tabs
@@ -92,12 +92,9 @@ test "a bar's tip gives its squares and its limit" {
 
 test "squares that are cut off come back while the slider is held" {
   tab = open_tab("/")
-  box = tab.bounding_box("Width")
-  tab.point_at("Width", 2.0, box.height / 2.0)
-  tab.pointer_down()
+  grab_slider(tab, "Width", 0.02)
   expect squares_with(tab, ".reward") == "a1"
-  tab.point_at("Width", box.width - 2.0, box.height / 2.0)
-  tab.pointer_up()
+  drop_slider(tab, "Width", 0.98)
   expect tab.value("Width") == "9" and squares_with(tab, ".reward") == "a1 g2 d5"
   tab.click("Undo")
   expect tab.value("Width") == "7" and tab.is_disabled("Undo")

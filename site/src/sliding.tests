@@ -2,17 +2,14 @@
 import json
 import random
 import test_tabs { BrowserTab, open_tab }
-import ./helpers/reading { squares_with }
+import ./helpers/driving { drop_slider, grab_slider }
+import ./helpers/reading { saved_design, squares_with }
 import ./rules/design { Design }
 import ./rules/examples { Example }
 
 with test_tabs
 
 const three_roads = Example.three_roads.design()
-
-fn saved(tab: BrowserTab) -> Design {
-  json.decode<Design>(tab.stored(:local, "design") else return three_roads)
-}
 
 fn press_keys(tab: BrowserTab, slider: Str, keys: Str) {
   tab.focus(slider)
@@ -25,9 +22,9 @@ test "squares that the arrow keys cut off come back, and so does the start" {
   expect tab.value("Width") == "3" and squares_with(tab, ".start") == "c3"
   press_keys(tab, "Width", "right right right right")
   expect squares_with(tab, ".start") == "d3" and squares_with(tab, ".reward") == "a1 g2 d5"
-  expect saved(tab) == three_roads and tab.is_disabled("Undo")
+  expect saved_design(tab) == three_roads and tab.is_disabled("Undo")
   press_keys(tab, "Height", "left left right right")
-  expect saved(tab) == three_roads and tab.is_disabled("Undo")
+  expect saved_design(tab) == three_roads and tab.is_disabled("Undo")
 }
 
 test "the presses are one step to undo, and each is saved at once" {
@@ -35,7 +32,7 @@ test "the presses are one step to undo, and each is saved at once" {
   press_keys(tab, "Width", "left left")
   if each(false, true) {
     tab.click("Undo")
-    expect saved(tab) == three_roads and tab.is_disabled("Undo")
+    expect saved_design(tab) == three_roads and tab.is_disabled("Undo")
   } else {
     tab.reload()
     expect tab.value("Width") == "5"
@@ -180,25 +177,15 @@ test "whatever comes between the keys, the design and its history are those of o
 }
 
 fn expect_shown(tab: BrowserTab, model: Model) {
-  expect saved(tab) == model.design
+  expect saved_design(tab) == model.design
   expect tab.is_enabled("Undo") == model.can_undo() and tab.is_enabled("Redo") == model.can_redo()
-}
-
-// Drags Width to each of these parts of its length.
-fn drag_width(tab: BrowserTab, parts: [F64]) {
-  box = tab.bounding_box("Width")
-  for at, part in parts {
-    tab.point_at("Width", box.width * part, box.height / 2.0)
-    if at == 0 { tab.pointer_down() }
-  }
-
-  tab.pointer_up()
 }
 
 test "a drag that follows the keys is a step of its own, and so are the keys that follow it" {
   tab = open_tab("/")
   press_keys(tab, "Width", "left")
-  drag_width(tab, [0.98])
+  grab_slider(tab, "Width", 0.98)
+  tab.pointer_up()
   expect tab.value("Width") == "9" and squares_with(tab, ".reward") == "a1 d5"
   press_keys(tab, "Width", "left left")
   for width in ["9", "6", "7"] {
@@ -206,24 +193,22 @@ test "a drag that follows the keys is a step of its own, and so are the keys tha
     expect tab.value("Width") == width
   }
 
-  expect saved(tab) == three_roads and tab.is_disabled("Undo")
+  expect saved_design(tab) == three_roads and tab.is_disabled("Undo")
 }
 
 test "a click on the slider that changes nothing doesn't end the keys' run" {
   tab = open_tab("/")
   press_keys(tab, "Width", "left")
-  drag_width(tab, [0.5])
+  grab_slider(tab, "Width", 0.5)
+  tab.pointer_up()
   press_keys(tab, "Width", "right")
-  expect saved(tab) == three_roads and tab.is_disabled("Undo")
+  expect saved_design(tab) == three_roads and tab.is_disabled("Undo")
 }
 
 test "a key that doesn't move the slider doesn't split a drag" {
   tab = open_tab("/")
-  box = tab.bounding_box("Width")
-  tab.point_at("Width", 2.0, box.height / 2.0)
-  tab.pointer_down()
+  grab_slider(tab, "Width", 0.02)
   tab.press(each("shift", "ctrl+shift+z"))
-  tab.point_at("Width", box.width * 0.65, box.height / 2.0)
-  tab.pointer_up()
-  expect saved(tab) == three_roads and tab.is_disabled("Undo")
+  drop_slider(tab, "Width", 0.65)
+  expect saved_design(tab) == three_roads and tab.is_disabled("Undo")
 }

@@ -24,10 +24,40 @@ pub fn point_to(tab: BrowserTab, name: Str) {
   tab.point_at(css("#maze"), x * 100.0, y * 100.0)
 }
 
+// Points at a spot in the window. Unlike `point_to`, this doesn't follow the board if it moves.
+pub fn move_mouse(tab: BrowserTab, spot: (F64, F64)) {
+  app = tab.bounding_box(css(".app"))
+  tab.point_at(css(".app"), spot.0 - app.x, spot.1 - app.y)
+}
+
+pub fn click_at(tab: BrowserTab, spot: (F64, F64)) {
+  move_mouse(tab, spot)
+  tab.pointer_down()
+  tab.pointer_up()
+}
+
 pub fn paint(tab: BrowserTab, tool: Str, names: [Str]) {
   tab.click(role(:button, tool))
   point_to(tab, names[0])
   tab.pointer_down()
   for name in names[1..] { point_to(tab, name) }
+  tab.pointer_up()
+}
+
+// Points at this part of the slider's length, from 0 at its left to 1 at its right.
+fn point_along(tab: BrowserTab, slider: Str, part: F64) {
+  box = tab.bounding_box(slider)
+  tab.point_at(slider, box.width * part, box.height / 2.0)
+}
+
+// Presses the mouse there, and keeps it down.
+pub fn grab_slider(tab: BrowserTab, slider: Str, part: F64) {
+  point_along(tab, slider, part)
+  tab.pointer_down()
+}
+
+// Moves the mouse there, and lets go.
+pub fn drop_slider(tab: BrowserTab, slider: Str, part: F64) {
+  point_along(tab, slider, part)
   tab.pointer_up()
 }

@@ -1,5 +1,8 @@
 // What page tests read back from the page.
+import json
 import test_tabs { BrowserTab, css }
+import ../rules/design { Design }
+import ../rules/examples { Example }
 import ../rules/grid { Direction }
 import ../rules/strategy { Pair, Strategy }
 
@@ -43,4 +46,9 @@ pub fn moves_shown(tab: BrowserTab) -> Text {
 // Each pair's two chances and its trials needed, as in "100% 63% 4".
 pub fn chances_shown(tab: BrowserTab) -> List<Text> {
   Pair.all.map(pair => tab.texts(css("#chances-{pair.name} :is(.chance, .trials)")).join(" "))
+}
+
+// Until something is saved, the page has the first example.
+pub fn saved_design(tab: BrowserTab) -> Design {
+  json.decode<Design>(tab.stored(:local, "design") else return Example.three_roads.design())
 }
