@@ -1,16 +1,8 @@
 import test_tabs { becomes_true, css, open_tab }
+import ./helpers/designs { largest }
 import ./helpers/reading { chances_shown }
 
 with test_tabs
-
-// All slippery, with six rewards around the start and twenty moves, which is about as many
-// situations as a maze can have.
-const largest = """
-  \{"move_limit": 20, "loss_weight_quarters": 20, "maze": [
-    "~ ~ ~ ~ ~ ~ ~ ~ ~", "~ ~ ~ ~ -3 ~ ~ ~ ~", "~ ~ ~ ~ ~ ~ ~ ~ ~",
-    "~ ~ ~ A+1 B+2 C+3 ~ ~ ~", "~ ~ ~ ~ S ~ ~ ~ ~", "~ ~ ~ D+4 E+5 F+9 ~ ~ ~",
-    "~ ~ ~ ~ ~ ~ ~ ~ ~", "~ ~ ~ ~ -9 ~ ~ ~ ~", "~ ~ ~ ~ ~ ~ ~ ~ ~"]}
-  """
 
 test "a large maze shows no old predictions while it's being worked out" {
   set_time_limit(120s)
@@ -45,16 +37,4 @@ test "a large maze's routes can be downloaded" {
   expect becomes_true(10s, () => tab.downloads().size == 1)
   text = tab.downloads()[0].body.utf8_lossy()
   expect text.lines().size == 25 and text.lines()[1].starts_with("original,planner,e5 ")
-}
-
-// In a window this narrow, the brush's hint takes more lines than the message does.
-test "the board is in the same place while it's being worked out" {
-  set_time_limit(120s)
-  tab = open_tab("/")
-  tab.resize(200, 700)
-  tab.store(:local, "design", largest)
-  expect tab.is_visible("Working out the predictions…")
-  before = tab.bounding_box(css("#maze"))
-  expect becomes_true(10s, () => not tab.is_visible("Working out the predictions…"))
-  expect tab.bounding_box(css("#maze")) == before
 }

@@ -1,9 +1,10 @@
 // The board stays where it is under the pointer, so a brush paints only what's pointed at.
 import json
 import random
-import test_tabs { BoundingBox, BrowserTab, css, open_tab, role, wait }
-import ./helpers/driving { load_example, move_mouse, only_met, open_design }
-import ./helpers/reading { saved_design, squares_with }
+import test_tabs { BoundingBox, BrowserTab, becomes_true, css, open_tab, role, wait }
+import ./helpers/designs { largest }
+import ./helpers/driving { load_example, move_mouse, only_met, open_design, point_to }
+import ./helpers/reading { saved_design, squares_with, unreadable }
 import ./rules/examples { Example }
 import ./rules/grid { Direction, Square }
 import ./rules/samples { crowded_design, square }
@@ -192,4 +193,26 @@ test "a click on the Walk screen's board doesn't move it, even as the trial ends
   }
 
   expect tab.is_visible("You're out of moves.")
+}
+
+test "the board doesn't move under the brush when the warning of a damaged save goes" {
+  tab = open_design("null")
+  tab.click("Wall")
+  point_to(tab, "a3")
+  expect tab.is_visible(unreadable)
+  top = board(tab).y
+  tab.pointer_down()
+  expect becomes_true(2s, () => not tab.is_visible(unreadable))
+  expect board(tab).y == top
+}
+
+// In a window this narrow, the brush's hint takes more lines than the message does.
+test "the board is in the same place while a large maze is being worked out" {
+  set_time_limit(120s)
+  tab = open_in_window(200, 700)
+  tab.store(:local, "design", largest)
+  expect tab.is_visible("Working out the predictions…")
+  before = board(tab)
+  expect becomes_true(10s, () => not tab.is_visible("Working out the predictions…"))
+  expect board(tab) == before
 }

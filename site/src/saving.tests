@@ -1,7 +1,7 @@
-import test_tabs { BrowserTab, becomes_true, css, open_tab, wait }
+import test_tabs { BrowserTab, css, open_tab, wait }
 import ./helpers/designs { ring_design }
-import ./helpers/driving { grab_slider, load_example, open_design, paint, point_to }
-import ./helpers/reading { squares_with }
+import ./helpers/driving { grab_slider, load_example, open_design, paint }
+import ./helpers/reading { squares_with, unreadable }
 
 with test_tabs
 
@@ -102,8 +102,6 @@ test "however a drag ends, what it left on the screen is kept, and is one step t
   expect shown(tab) == first and tab.is_disabled("Undo")
 }
 
-const unreadable = "The saved design couldn't be read. Your next change will be saved in its place."
-
 test "she's told when the saved design couldn't be read, and not on a first visit" {
   tab = open_tab("/")
   expect not tab.is_visible(unreadable)
@@ -137,15 +135,4 @@ test "however the saved design is damaged, she's told until a new one is saved" 
   expect not tab.is_visible(unreadable)
   tab.reload()
   expect not tab.is_visible(unreadable)
-}
-
-test "the board doesn't move under the brush when that message goes" {
-  tab = open_design("null")
-  tab.click("Wall")
-  point_to(tab, "a3")
-  expect tab.is_visible(unreadable)
-  top = tab.bounding_box(css("#maze")).y
-  tab.pointer_down()
-  expect becomes_true(2s, () => not tab.is_visible(unreadable))
-  expect tab.bounding_box(css("#maze")).y == top
 }

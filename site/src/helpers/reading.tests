@@ -52,3 +52,6 @@ pub fn chances_shown(tab: BrowserTab) -> List<Text> {
 pub fn saved_design(tab: BrowserTab) -> Design {
   json.decode<Design>(tab.stored(:local, "design") else return Example.three_roads.design())
 }
+
+pub const unreadable =
+  "The saved design couldn't be read. Your next change will be saved in its place."
