@@ -3,7 +3,7 @@ import json
 import test_tabs { BrowserTab, css, open_tab }
 import ./helpers/designs { ring_design, ring_file }
 import ./helpers/driving { load_example, open_file }
-import ./helpers/reading { saved_design, squares_with }
+import ./helpers/reading { arrows_on, saved_design, squares_with }
 import ./rules/design { Design }
 import ./rules/examples { Example }
 
@@ -13,6 +13,16 @@ fn is_asking(tab: BrowserTab) -> Bool { tab.is_visible("Replace") and tab.is_vis
 
 fn rewards_and_limit(tab: BrowserTab) -> Text {
   "{squares_with(tab, ".reward")} in {tab.value("Move limit")}"
+}
+
+test "an example replaces the design until that's undone" {
+  tab = open_tab("/")
+  load_example(tab, "The orchard")
+  expect squares_with(tab, ".highlight.direct") == "c3 d5 e5"
+  expect squares_with(tab, ".highlight.detour") == "b1 c1 a3 b3 d4 a5 b5 g5 a6 c6 g6 b7 c7"
+  expect arrows_on(tab, "d4") == ["↑→", "↓←", "↑→"]
+  tab.click("Undo")
+  expect squares_with(tab, ".highlight") == "d3 f3"
 }
 
 test "she's asked only when there's something to lose, and what she keeps outlasts a reload" {

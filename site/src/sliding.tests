@@ -1,13 +1,93 @@
-// Key presses on a slider act as one drag.
+// The sliders: what they set, how a drag works, and that key presses act as one drag.
 import json
 import random
-import test_tabs { BrowserTab, open_tab }
-import ./helpers/driving { drop_slider, grab_slider }
-import ./helpers/reading { saved_design, squares_with }
+import test_tabs { BrowserTab, css, open_tab }
+import ./helpers/driving { drop_slider, grab_slider, hold_at_most, paint }
+import ./helpers/reading { arrows_on, saved_design, squares_with }
 import ./rules/design { Design }
 import ./rules/examples { Example }
 
 with test_tabs
+
+test "the sliders say what they're set to" {
+  tab = open_tab("/")
+  expect tab.texts(css(".slider b")) == ["5 moves", "40%", "7", "5", "2 moves", "×2.25"]
+}
+
+test "each number changes the predictions that it should" {
+  (slider, value, arrows) = each(
+    ("Move limit", "2", ["↓", "↓", "↓"]),
+    ("Chance of slipping", "0", ["→", "↓", "→"]),
+    ("Short sight", "5", ["→", "→", "←"]),
+    ("Weight of a loss", "4", ["→", "↓", "→"]),
+  )
+  tab = open_tab("/")
+  tab.type(slider, value)
+  expect arrows_on(tab, "d3").join(" ") == arrows.join(" ")
+  tab.reload()
+  expect tab.value(slider) == value
+}
+
+test "the cards give the sight and the weight of a loss, and the averages that go with them" {
+  tab = open_tab("/")
+  tab.type("Short sight", "1")
+  tab.type("Weight of a loss", "10")
+  expect tab.texts(css(".cards .short_sighted > p"))
+    == ["Looks no more than 1 move ahead.", "2.17 on average"]
+  expect tab.texts(css(".cards .loss_averse > p"))
+    == ["Plans to the end, with losses felt ×2.5.", "5.00 on average"]
+}
+
+test "every slider goes to both of its ends" {
+  tab = open_tab("/")
+  sliders = [
+    "Move limit", "Chance of slipping", "Width", "Height", "Short sight", "Weight of a loss",
+  ]
+  for slider in sliders { tab.type(slider, tab.attribute(slider, "min") else "") }
+  expect tab.texts(css(".slider b")) == ["1 move", "0%", "3", "3", "1 move", "×1"]
+  for slider in sliders { tab.type(slider, tab.attribute(slider, "max") else "") }
+  expect tab.texts(css(".slider b")) == ["20 moves", "80%", "9", "9", "6 moves", "×5"]
+}
+
+test "cutting off the start moves it, and Undo brings everything back" {
+  tab = open_tab("/")
+  tab.type("Width", "3")
+  expect squares_with(tab, ".start") == "c3" and squares_with(tab, ".reward") == "a1"
+  tab.click("Undo")
+  expect squares_with(tab, ".start") == "d3" and squares_with(tab, ".reward") == "a1 g2 d5"
+}
+
+test "squares that are cut off come back while the slider is held" {
+  tab = open_tab("/")
+  grab_slider(tab, "Width", 0.02)
+  expect squares_with(tab, ".reward") == "a1"
+  drop_slider(tab, "Width", 0.98)
+  expect tab.value("Width") == "9" and squares_with(tab, ".reward") == "a1 g2 d5"
+  tab.click("Undo")
+  expect tab.value("Width") == "7" and tab.is_disabled("Undo")
+}
+
+test "a slider's value is saved even if the touch is interrupted" {
+  tab = open_tab("/")
+  hold_at_most(tab, "Move limit")
+  tab.cancel_touch()
+  expect tab.value("Move limit") == "20"
+  tab.reload()
+  expect tab.value("Move limit") == "20"
+}
+
+test "painting doesn't take back a slider that was held when the screen changed" {
+  tab = open_tab("/")
+  grab_slider(tab, "Move limit", 0.98)
+  for key in ["g", "e"] { tab.press(key) }
+  tab.pointer_up()
+  tab.click("Design")
+  expect tab.value("Move limit") == "20"
+  paint(tab, "Erase", ["f1"])
+  expect tab.value("Move limit") == "20" and squares_with(tab, ".ice") == "f2 f3"
+}
+
+// The rest is about the keys.
 
 const three_roads = Example.three_roads.design()
 

@@ -61,3 +61,10 @@ pub fn drop_slider(tab: BrowserTab, slider: Str, part: F64) {
   point_along(tab, slider, part)
   tab.pointer_up()
 }
+
+// Slides a finger to the slider's right-hand end, and keeps it there.
+pub fn hold_at_most(tab: BrowserTab, slider: Str) {
+  box = tab.bounding_box(slider)
+  tab.finger_down(slider, box.width / 2.0, box.height / 2.0)
+  tab.finger_move(slider, box.width - 2.0, box.height / 2.0)
+}
