@@ -27,8 +27,8 @@ pub fn run(command: Action) {
   match command {
     :tool(tool) => painting.choose_brush(tool.brush)
     :screen(screen) => screens.show(screen)
-    :undo => document.step_back()
-    :redo => document.step_forward()
+    :undo => document.undo()
+    :redo => document.redo()
     :help => screens.set_help(true)
   }
 }

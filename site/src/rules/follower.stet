@@ -53,10 +53,11 @@ pub spec fn can_avoid(design: Design, strategy: Strategy, pair: Pair) -> Bool {
   }
 }
 
-pub data Step { from: Situation, landing: Landing, likelihood: F64 }
+// One way on from a situation, and how likely it is that a trial goes that way.
+pub data Transition { from: Situation, landing: Landing, likelihood: F64 }
 
-// `likelihoods` has each situation that she can get into, and `steps` has the earliest first.
-pub data Follower { likelihoods: Map<Situation, F64>, steps: List<Step> }
+// `likelihoods` has each situation that she can get into, and `transitions` has the earliest first.
+pub data Follower { likelihoods: Map<Situation, F64>, transitions: List<Transition> }
 
 // She's followed no further than the first situation that separates `until`, if that's given.
 pub fn Follower.new(survey: Survey, strategy: Strategy, until: Pair? = none) -> Follower {
@@ -64,7 +65,7 @@ pub fn Follower.new(survey: Survey, strategy: Strategy, until: Pair? = none) -> 
     result.likelihoods.has(situation) == gets_into(survey.design, strategy, until, situation)
   }
 
-  var likelihoods = Map<Situation, F64>(), steps = List<Step>()
+  var likelihoods = Map<Situation, F64>(), transitions = List<Transition>()
   likelihoods[opening(survey.design.maze, survey.design.move_limit)] = 1.0
   for at, finding in survey.findings {
     invariant are_right_up_to(survey, strategy, until, likelihoods, at)
@@ -73,16 +74,16 @@ pub fn Follower.new(survey: Survey, strategy: Strategy, until: Pair? = none) -> 
     proof separates_rightly(survey.design, finding.situation, finding.prediction)
     likelihood = likelihoods.get(finding.situation) else continue
     if until is some(pair) and finding.prediction.separates(pair) { continue }
-    next = steps_from(survey.design, finding, strategy, likelihood)
+    next = transitions_from(survey.design, finding, strategy, likelihood)
     spec before = likelihoods
-    for done, step in next {
+    for done, transition in next {
       invariant every to: Situation {
         likelihoods.has(to)
           == (before.has(to) or any taken in next[..done] { taken.landing.situation == to })
       }
 
-      likelihoods.get_or_insert(step.landing.situation, 0.0) += step.likelihood
-      steps.push(step)
+      likelihoods.get_or_insert(transition.landing.situation, 0.0) += transition.likelihood
+      transitions.push(transition)
     }
   }
 
@@ -92,36 +93,46 @@ pub fn Follower.new(survey: Survey, strategy: Strategy, until: Pair? = none) -> 
     is_found_in_time(survey, strategy, until, likelihoods, survey.findings.size, situation)
   }
 
-  Follower { likelihoods, steps }
+  Follower { likelihoods, transitions }
 }
 
 // Shares out the likelihood of being in the finding's situation among the ways on from it.
-fn steps_from(design: Design, finding: Finding, strategy: Strategy, likelihood: F64) -> List<Step> {
+fn transitions_from(
+  design: Design,
+  finding: Finding,
+  strategy: Strategy,
+  likelihood: F64,
+) -> List<Transition> {
   proved require is_right(design, finding.situation, finding.prediction)
   claim every to: Situation {
-    (any step in result { step.landing.situation == to })
+    (any transition in result { transition.landing.situation == to })
       == follows(design, strategy, finding.situation, to)
   }
 
   (from, moves) = (finding.situation, listed(finding.prediction.of(strategy)))
-  var steps = List<Step>()
+  var transitions = List<Transition>()
   for done, way in Direction.all {
     invariant every to: Situation {
-      (any step in steps { step.landing.situation == to }) == any tried: Direction {
-        Int(tried) < done
-          and may_follow(design, strategy, from, tried)
-          and land(design.maze, from, tried).situation == to
-      }
+      (any transition in transitions { transition.landing.situation == to })
+        == any tried: Direction {
+          Int(tried) < done
+            and may_follow(design, strategy, from, tried)
+            and land(design.maze, from, tried).situation == to
+        }
     }
 
     odds = moves.sum(move => chance(design.maze, design.slip, from.square, move, way))
     prove (odds > 0) == may_follow(design, strategy, from, way)
     if odds == 0 { continue }
     share = F64(odds) / F64(certain * moves.size)
-    steps.push(Step { from, landing: land(design.maze, from, way), likelihood: likelihood * share })
+    transitions.push(Transition {
+      from,
+      landing: land(design.maze, from, way),
+      likelihood: likelihood * share,
+    })
   }
 
-  steps
+  transitions
 }
 
 // A follower for each strategy, through the whole trial.

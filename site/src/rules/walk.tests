@@ -8,8 +8,8 @@ test "a walk slips as often as the planner thinks, and is judged by what was cho
   for roll in 0..certain {
     walk.go(:right, roll)
     scores.push(walk.score())
-    expect walk.steps[1].fits(:planner)
-    walk.take_back()
+    expect walk.footsteps[1].fits(:planner)
+    walk.step_back()
   }
 
   expect [9, -5, -4].map(score => scores.count(other => other == score)) == [12, 4, 4]
@@ -21,5 +21,5 @@ test "no walk leaves the survey or outlasts the limit" (
 ) {
   var walk = Walk(Frozen.of(Survey(Design { maze: sketch.maze(), move_limit: 5 })))
   for (move, roll) in moves { walk.go(move, roll) }
-  expect walk.steps.size + walk.now().situation.moves_left == 5
+  expect walk.footsteps.size + walk.now().situation.moves_left == 5
 }

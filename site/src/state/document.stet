@@ -1,13 +1,13 @@
 // The design that's being edited, which is saved in the browser, and its history.
 import storage
-import extra/undo
+import extra/undo { History }
 import widgets/dialog
 import widgets/toasts
 import ../rules/design { Design }
 import ../rules/examples { Example, would_lose_work }
 
 live saved = storage.slot("design", Example.three_roads.design(), on.outside_change: forget())
-var history = undo.History<Design>.new()
+var history = History<Design>.new()
 
 // A drag of a brush or of the slider that has this name, or a run of keys on that slider. Its end
 // may never be heard, so each change is saved at once, and ending the drag only makes them one step
@@ -83,13 +83,13 @@ fn replace_with(changed: Design) {
   save(changed)
 }
 
-pub fn step_back() {
+pub fn undo() {
   end_step()
   var restored = copy @design
   if @history.undo(edit restored) { save(restored) }
 }
 
-pub fn step_forward() {
+pub fn redo() {
   // The shortcut comes here even while the button is disabled, and mustn't end a drag then.
   if not @can_redo { return }
   end_step()

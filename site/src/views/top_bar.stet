@@ -21,7 +21,7 @@ pub view TopBar(children: view()) {
         aria-label="Undo"
         data-tip="Undo"
         disabled={not document.can_undo}
-        on.click={document.step_back()}
+        on.click={document.undo()}
       >
         <Icon name={icons.undo_2}/>
       </button>
@@ -30,7 +30,7 @@ pub view TopBar(children: view()) {
         aria-label="Redo"
         data-tip="Redo"
         disabled={not document.can_redo}
-        on.click={document.step_forward()}
+        on.click={document.redo()}
       >
         <Icon name={icons.redo_2}/>
       </button>

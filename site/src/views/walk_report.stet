@@ -2,12 +2,12 @@
 import fields
 import extra/data_table
 import ../rules/strategy { Strategy }
-import ../rules/walk { Step, Walk }
+import ../rules/walk { Footstep, Walk }
 import ./arrows { Name, Swatch }
 import ./wording
 
 pub view Fit(walk: Walk) {
-  live telling = walk.steps.filter(step => step.is_telling())
+  live telling = walk.footsteps.filter(footstep => footstep.is_telling())
 
   <section class="panel" id="fit">
     <h2>"Whom do you walk like?"</h2>
@@ -16,7 +16,7 @@ pub view Fit(walk: Walk) {
     } else {
       <p class="muted">"This counts only your choices in situations that separate strategies."</p>
       for strategy in Strategy.all {
-        matches = @telling.count(step => step.fits(strategy))
+        matches = @telling.count(footstep => footstep.fits(strategy))
         <div class="tally {strategy.name}">
           <Name strategy={strategy}/>
           <span class="track"><span style.width="{100 * matches / @telling.size}%"></span></span>
@@ -30,7 +30,7 @@ pub view Fit(walk: Walk) {
 data Row is fields.Fields { number: Int, from: Text, move: Text, points: Text }
 
 pub view Log(walk: Walk) {
-  live rows = List.filled_by(walk.steps.size, at => row_for(at + 1, walk.steps[at]))
+  live rows = List.filled_by(walk.footsteps.size, at => row_for(at + 1, walk.footsteps[at]))
   live columns = [
     data_table.column("number", "#", sortable: false),
     data_table.column("from", "From", sortable: false),
@@ -52,8 +52,8 @@ pub view Log(walk: Walk) {
       view cell(row, field) {
         if field != "fits" {
           "{@table.cell_text(row, field)}"
-        } else if walk.steps.get(row.number - 1) is some(step) {
-          <Fitting step={step}/>
+        } else if walk.footsteps.get(row.number - 1) is some(footstep) {
+          <Fitting footstep={footstep}/>
         }
       }
     </data_table.Table>
@@ -61,8 +61,8 @@ pub view Log(walk: Walk) {
   </section>
 }
 
-view Fitting(step: Step) {
-  fitting = Strategy.all.filter(strategy => step.fits(strategy))
+view Fitting(footstep: Footstep) {
+  fitting = Strategy.all.filter(strategy => footstep.fits(strategy))
 
   if fitting.is_empty() { "nobody" }
   for strategy in fitting {
@@ -72,16 +72,16 @@ view Fitting(step: Step) {
   }
 }
 
-fn row_for(number: Int, step: Step) -> Row {
-  square = step.from.situation.square.name()
+fn row_for(number: Int, footstep: Footstep) -> Row {
+  square = footstep.from.situation.square.name()
   Row {
     number,
-    from: if step.is_telling() { "★ {square}" } else { square },
-    move: if step.went == step.move {
-      step.move.arrow
+    from: if footstep.is_telling() { "★ {square}" } else { square },
+    move: if footstep.went == footstep.move {
+      footstep.move.arrow
     } else {
-      "{step.move.arrow} slipped {step.went.arrow}"
+      "{footstep.move.arrow} slipped {footstep.went.arrow}"
     },
-    points: wording.points(F64(step.landing.points), 0),
+    points: wording.points(F64(footstep.landing.points), 0),
   }
 }

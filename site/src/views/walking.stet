@@ -44,10 +44,10 @@ pub view Walking(survey: Frozen<Survey>) {
         // A button that's pressed may become disabled, and would then swallow the arrow keys.
         <div class="buttons" on.click={Window.focus("maze")}>
           <Pad walk={@walk} on.go={go(value)}/>
-          <button disabled={@walk.steps.is_empty()} on.click={@walk.take_back()}>
+          <button disabled={@walk.footsteps.is_empty()} on.click={@walk.step_back()}>
             "Step back"
           </button>
-          <button disabled={@walk.steps.is_empty()} on.click={@walk = Walk(survey)}>
+          <button disabled={@walk.footsteps.is_empty()} on.click={@walk = Walk(survey)}>
             "Start over"
           </button>
         </div>
@@ -72,7 +72,7 @@ pub view Walking(survey: Frozen<Survey>) {
 
 fn status(walk: Walk) -> Text {
   now = walk.now()
-  slip = if walk.steps.last() is some(step) and step.went != step.move {
+  slip = if walk.footsteps.last() is some(footstep) and footstep.went != footstep.move {
     "You slipped! "
   } else {
     ""
@@ -113,7 +113,7 @@ view WalkBoard(walk: Walk, shows_predictions: Bool, on.go: Direction) {
   live maze = walk.survey.design.maze
   live now = walk.now()
   live here = @now.situation.square
-  live trail = [@maze.start] + walk.steps.map(step => step.landing.situation.square)
+  live trail = [@maze.start] + walk.footsteps.map(footstep => footstep.landing.situation.square)
   live mark = Mark {
     finding: @now,
     highlight: if @now.separates_any(Pair.all) { :direct } else { :plain },
