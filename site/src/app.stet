@@ -9,10 +9,10 @@ import ./state/analysis
 import ./state/document
 import ./state/screens { Screen }
 import ./views/designing { Designing }
+import ./views/exporting { Exporting }
 import ./views/help { Help }
 import ./views/steady { Steady }
 import ./views/top_bar { TopBar }
-import ./views/versions { Versions }
 import ./views/walking { Walking }
 
 // An example or a file never replaces her own work unless she agrees.
@@ -50,7 +50,7 @@ view CurrentScreen() {
   if screens.current == :design {
     <Designing/>
   } else if analysis.current is some(survey) {
-    if screens.current == :walk { <Walking survey={survey}/> } else { <Versions survey={survey}/> }
+    if screens.current == :walk { <Walking survey={survey}/> } else { <Exporting survey={survey}/> }
   } else {
     <p class="hint" role="status">"Working out the predictions…"</p>
   }

@@ -27,7 +27,7 @@ test "a tie is drawn in full, and doesn't separate" {
   expect arrows_on(tab, "c3") == ["↑", "↑→←", "↑"]
 }
 
-test "each strategy has its average score, and a route that can be hidden" {
+test "each strategy has its average score, and lines that can be hidden" {
   tab = open_tab("/")
   expect tab.texts(css(".score")) == ["5.40", "3.00", "5.00"]
 

@@ -17,7 +17,7 @@ pub const all: List<Command<Action>> = Tool.all.map(tool => Command {
     Command { id: Action.redo, label: "Redo", keys: "mod+shift+z" },
     Command { id: Action.screen(:design), label: "Go to Design", keys: "g d" },
     Command { id: Action.screen(:walk), label: "Go to Walk", keys: "g w" },
-    Command { id: Action.screen(:versions), label: "Go to Export", keys: "g e" },
+    Command { id: Action.screen(:export), label: "Go to Export", keys: "g e" },
     Command { id: Action.help, label: "How it works", keys: "?" },
   ]
 

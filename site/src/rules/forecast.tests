@@ -5,18 +5,18 @@ import ./samples { Sketch, square }
 import ./strategy { Strategy }
 import ./survey { Survey }
 
-test "a gamble's route ends at the reward, and its score counts the falls too" {
+test "a gamble's lines end at the reward, and its score counts the falls too" {
   survey = Survey(Design { maze: drawn("# # # -5 #\nA+3 . S ~ B+9\n# # # -5 #"), move_limit: 2 })
   forecast = Forecast(Follower(survey, :planner))
-  expect forecast.score.to_fixed(6) == "3.400000" and forecast.route.size == 2
-  expect forecast.route.get((square("c2"), square("d2"))) == 1.0
-  expect forecast.route.get((square("d2"), square("e2"))) == 0.6
+  expect forecast.score.to_fixed(6) == "3.400000" and forecast.lines.size == 2
+  expect forecast.lines.get((square("c2"), square("d2"))) == 1.0
+  expect forecast.lines.get((square("d2"), square("e2"))) == 0.6
 }
 
-test "a tie splits the route" {
+test "a tie splits the lines" {
   survey = Survey(Design { maze: drawn("S . #\n. A+4 #\n# # #"), move_limit: 2 })
   forecast = Forecast(Follower(survey, :planner))
-  expect forecast.score == 4.0 and forecast.route.values() == [0.5, 0.5, 0.5, 0.5]
+  expect forecast.score == 4.0 and forecast.lines.values() == [0.5, 0.5, 0.5, 0.5]
 }
 
 test "the full planner scores what it expects to, and nobody does better" (

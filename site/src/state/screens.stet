@@ -3,7 +3,7 @@
 pub table Screen | title: Str {
   design         | "Design"
   walk           | "Walk"
-  versions       | "Export"
+  export         | "Export"
 }
 
 pub var current = Screen.design

@@ -6,7 +6,7 @@ import ../rules/overlay { Mark }
 import ../rules/strategy { Strategy }
 import ./tiles { On }
 
-// How far from the middle of a square a strategy's arrows and route are drawn.
+// How far from the middle of a square a strategy's arrows and lines are drawn.
 pub fn lane(strategy: Strategy) -> Int { (Int(strategy) - 1) * 18 }
 
 // Each strategy has its own shape as well as its own color. They point up.

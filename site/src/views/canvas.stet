@@ -4,7 +4,7 @@ import ../state/document
 import ../state/painting
 import ./arrows { Arrows, Highlights, MovesLeft, OutOfReach }
 import ./board { Board, direction_of, square_under }
-import ./strategies { Routes }
+import ./strategies { ForecastLines }
 import ./tiles { On, Tokens }
 
 pub view Canvas() {
@@ -51,7 +51,7 @@ pub view Canvas() {
     if analysis.is_ready and @maze.has_any_reward() {
       <OutOfReach maze={@maze} marks={analysis.marks}/>
     }
-    <Routes/>
+    <ForecastLines/>
     <Tokens maze={@maze}/>
     <Arrows marks={analysis.marks}/>
     <On square={painting.selected}>

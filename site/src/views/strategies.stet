@@ -1,4 +1,4 @@
-// A card for each strategy, and its route on the board.
+// A card for each strategy, and its lines on the board, which “Show route” turns on.
 import ../rules/design { Design, as_factor }
 import ../rules/strategy { Strategy }
 import ../state/analysis
@@ -7,7 +7,7 @@ import ./arrows { Name, lane }
 import ./tiles { middle }
 import ./wording
 
-var shows_route = [true, true, true]
+var shows_lines = [true, true, true]
 
 pub view StrategyCards() {
   <div class="cards">
@@ -25,7 +25,7 @@ pub view StrategyCards() {
           <input
             type="checkbox"
             aria-label="Show route: {strategy.label}"
-            checked={edit @shows_route[at]}
+            checked={edit @shows_lines[at]}
           />
           "Show route"
         </label>
@@ -42,14 +42,14 @@ fn describe(strategy: Strategy, design: Design) -> Text {
   }
 }
 
-// A thinner line is a step that's taken less often.
-pub view Routes() {
+// A thinner line is a way that's taken less often.
+pub view ForecastLines() {
   for at, strategy in Strategy.all key at {
     forecast = analysis.forecasts.get(at) else continue
-    if not @shows_route[at] { continue }
+    if not @shows_lines[at] { continue }
     <g class="route {strategy.name}" transform="translate({lane(strategy)} {lane(strategy)})">
-      for step, times in forecast.route key "{step.0.name()}-{step.1.name()}" {
-        (from, to) = step
+      for ends, times in forecast.lines key "{ends.0.name()}-{ends.1.name()}" {
+        (from, to) = ends
         <line
           x1={middle(from.x)}
           y1={middle(from.y)}

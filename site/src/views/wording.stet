@@ -1,8 +1,8 @@
 // How numbers and situations are put into words.
 import ../rules/choice { Compass, Moves, listed }
-import ../rules/forecast { rounded }
 import ../rules/grid { Direction }
 import ../rules/maze { Maze }
+import ../rules/rounding { rounded }
 import ../rules/trial { Situation }
 
 pub fn moves_left(count: Int) -> Text { "{count.with_noun("move", "moves")} left" }

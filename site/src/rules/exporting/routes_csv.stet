@@ -3,9 +3,10 @@
 import ../choice { listed }
 import ../design { Design }
 import ../follower { Follower }
-import ../forecast { Forecast, rounded }
+import ../forecast { Forecast }
 import ../grid { Direction }
 import ../maze { Maze }
+import ../rounding { rounded }
 import ../route { Step, is_route }
 import ../strategy { Strategy }
 import ../survey { Survey }

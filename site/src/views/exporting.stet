@@ -22,7 +22,7 @@ live selection = Selection {
   only_separating: @only_separating,
 }
 
-pub view Versions(survey: Frozen<Survey>) {
+pub view Exporting(survey: Frozen<Survey>) {
   live highlighted =
     overlay.marks(survey.value, Pair.all).values().filter(mark => mark.highlight != :plain)
 
