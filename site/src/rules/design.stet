@@ -3,11 +3,17 @@ import json { Json }
 import ./maze { Maze }
 import ./trial { MoveLimit, Slip }
 
+pub const min_lookahead = 1
+pub const max_lookahead = 6
+
 // How many moves ahead the short-sighted strategy looks.
-pub type Lookahead = Int where 1 <= it <= 6
+pub type Lookahead = Int where min_lookahead <= it <= max_lookahead
+
+pub const min_weight = 4
+pub const max_weight = 20
 
 // How much a point counts for, in quarters.
-pub type Weight = Int where 4 <= it <= 20
+pub type Weight = Int where min_weight <= it <= max_weight
 
 pub const face_value: Weight = 4
 

@@ -1,8 +1,8 @@
 // Reads the design in a JSON file, or says what to correct.
 import json { Json }
-import ./design { Design, Lookahead, Weight }
+import ./design { Design, Lookahead, Weight, max_lookahead, max_weight, min_lookahead, min_weight }
 import ./maze { Maze }
-import ./trial { MoveLimit, Slip, max_moves }
+import ./trial { MoveLimit, Slip, max_moves, max_slip, min_moves, min_slip }
 
 // Unlike a Design, this has no defaults, so a setting that's left out can't be guessed.
 data Stated {
@@ -16,11 +16,11 @@ data Stated {
 data Reopened is Json { design: Stated }
 
 // Each is named as a file spells it.
-pub table Setting      | least: Int | most: Int {
-  move_limit           | 1          | max_moves
-  slip_tenths          | 0          | 8
-  lookahead            | 1          | 6
-  loss_weight_quarters | 4          | 20
+pub table Setting      | least: Int    | most: Int {
+  move_limit           | min_moves     | max_moves
+  slip_tenths          | min_slip      | max_slip
+  lookahead            | min_lookahead | max_lookahead
+  loss_weight_quarters | min_weight    | max_weight
 }
 
 pub type Refusal = not_exported | wrong_maze | wrong_setting(Setting)

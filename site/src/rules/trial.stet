@@ -2,9 +2,10 @@
 import ./grid { Direction, Square }
 import ./maze { Letter, Maze }
 
+pub const min_moves = 1
 pub const max_moves = 20
 
-pub type MoveLimit = Int where 1 <= it <= max_moves
+pub type MoveLimit = Int where min_moves <= it <= max_moves
 pub type MovesLeft = Int where 0 <= it <= max_moves
 
 // A set of rewards, with a bit for each letter.
@@ -108,8 +109,11 @@ pub const certain = 20
 
 pub type Chance = Int where 0 <= it <= certain
 
+pub const min_slip = 0
+pub const max_slip = 8
+
 // How many tenths of the moves off slippery floor go astray.
-pub type Slip = Int where 0 <= it <= 8
+pub type Slip = Int where min_slip <= it <= max_slip
 
 // A move off slippery floor may veer, and is as likely to go to one side as to the other.
 pub fn chance(

@@ -4,7 +4,7 @@ import ../rules/design { Design }
 import ../rules/meeting { Meeting }
 import ../rules/scope { Scope }
 import ../rules/strategy { Pair }
-import ../rules/trial { MoveLimit, max_moves }
+import ../rules/trial { MoveLimit, max_moves, min_moves }
 import ../state/analysis
 import ../state/document
 
@@ -12,7 +12,7 @@ type Bar = squares(Int) | chance(Meeting)
 
 pub view Limits() {
   // The chart doesn't depend on the limit that's chosen, so choosing one doesn't redraw it.
-  live subject = Design { ..document.design, move_limit: 1 }
+  live subject = Design { ..document.design, move_limit: min_moves }
   live pair: Pair = analysis.only_pair else :planner_vs_short_sighted
   var bars = List<Bar>()
   live tallest = if analysis.only_met {
@@ -28,7 +28,7 @@ pub view Limits() {
 
     // This is twenty surveys, so it waits for a pause in the painting.
     await sleep(200ms)
-    for move_limit in 1..=max_moves {
+    for move_limit in min_moves..=max_moves {
       survey = await analysis.survey_in_turns(Design { ..@subject, move_limit })
       if analysis.only_met {
         chances = await analysis.chances_in_turn(survey, @pair)
@@ -50,8 +50,8 @@ pub view Limits() {
       }
     </h2>
     <div class="bars" class.percents={analysis.only_met}>
-      for move_limit in 1..=max_moves {
-        bar = @bars.get(move_limit - 1)
+      for move_limit in min_moves..=max_moves {
+        bar = @bars.get(move_limit - min_moves)
         amount = bar.map(known => known.amount()) else 0.0
         <button
           class="plain"
@@ -63,7 +63,7 @@ pub view Limits() {
           if bar is some(known) { <span class="count">{known.label()}</span> }
           <span class="bar" style.height="{2.0 + (56.0 * amount / @tallest).floor()}px"></span>
           <span class="tick">
-            if move_limit == 1 or move_limit % 5 == 0 { "{move_limit}" }
+            if move_limit == min_moves or move_limit % 5 == 0 { "{move_limit}" }
           </span>
         </button>
       }

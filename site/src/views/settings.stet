@@ -1,16 +1,16 @@
 // The sliders for a design's numbers.
-import ../rules/design { Design, as_factor }
+import ../rules/design { Design, as_factor, max_lookahead, max_weight, min_lookahead, min_weight }
 import ../rules/grid { max_side, min_side }
-import ../rules/trial { max_moves }
+import ../rules/trial { max_moves, max_slip, min_moves, min_slip }
 import ../state/document
 
-table Setting | label: Str           | least: Int | most: Int {
-  move_limit  | "Move limit"         | 1          | max_moves
-  slip        | "Chance of slipping" | 0          | 8
-  width       | "Width"              | min_side   | max_side
-  height      | "Height"             | min_side   | max_side
-  lookahead   | "Short sight"        | 1          | 6
-  loss_weight | "Weight of a loss"   | 4          | 20
+table Setting | label: Str           | least: Int    | most: Int {
+  move_limit  | "Move limit"         | min_moves     | max_moves
+  slip        | "Chance of slipping" | min_slip      | max_slip
+  width       | "Width"              | min_side      | max_side
+  height      | "Height"             | min_side      | max_side
+  lookahead   | "Short sight"        | min_lookahead | max_lookahead
+  loss_weight | "Weight of a loss"   | min_weight    | max_weight
 }
 
 fn Setting.value_in(self, design: Design) -> Int {
