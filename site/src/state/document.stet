@@ -30,6 +30,13 @@ task report_damage {
   _ = await toasts.show_with_button(message, "OK", kind: :warning, duration: 0s)
 }
 
+// Ends any drag, and makes a change that's a step of its own.
+pub fn edit_once(change: fn(edit Design)) {
+  var changed = copy @design
+  change(edit changed)
+  save_as_step(changed)
+}
+
 pub fn is_held(drag: Drag) -> Bool { @held?.drag == drag }
 
 // Ends any other drag, and makes the change to the design as it was when this one began.
@@ -52,6 +59,12 @@ pub fn abandon(drag: Drag) {
 
 fn save(changed: Design) {
   if changed != @design { @saved.set(changed) }
+}
+
+fn save_as_step(changed: Design) {
+  end_step()
+  if changed != @design { @history.record(@design) }
+  save(changed)
 }
 
 fn end_step() {
@@ -77,11 +90,8 @@ fn agrees_to_replace(name: Str) -> Bool {
   )
 }
 
-fn replace_with(changed: Design) {
-  end_step()
-  if changed != @design { @history.record(@design) }
-  save(changed)
-}
+// This has a name of its own, so that app.stet can claim when it's called.
+fn replace_with(incoming: Design) { save_as_step(incoming) }
 
 pub fn undo() {
   end_step()

@@ -4,7 +4,7 @@ import ../rules/design { Design }
 import ../rules/meeting { Meeting }
 import ../rules/scope { Scope }
 import ../rules/strategy { Pair }
-import ../rules/trial { MoveLimit, max_moves, min_moves }
+import ../rules/trial { max_moves, min_moves }
 import ../state/analysis
 import ../state/document
 
@@ -58,7 +58,7 @@ pub view Limits() {
           aria-label="Limit of {move_limit}"
           data-tip={tip(move_limit, bar)}
           aria-pressed={document.design.move_limit == move_limit}
-          on.click={choose(move_limit)}
+          on.click={document.edit_once(design => design.move_limit = move_limit)}
         >
           if bar is some(known) { <span class="count">{known.label()}</span> }
           <span class="bar" style.height="{2.0 + (56.0 * amount / @tallest).floor()}px"></span>
@@ -69,12 +69,6 @@ pub view Limits() {
       }
     </div>
   </section>
-}
-
-fn choose(move_limit: MoveLimit) {
-  drag = document.Drag.slider("chart")
-  document.adjust(drag, design => design.move_limit = move_limit)
-  document.finish(drag)
 }
 
 fn Bar.amount(self) -> F64 {
