@@ -5,22 +5,24 @@ import widgets/dialog
 import widgets/toasts
 import ../rules/design { Design }
 import ../rules/examples { Example, would_lose_work }
+import ../rules/slider { Slider }
 
 live saved = storage.slot("design", Example.three_roads.design(), on.outside_change: forget())
 var history = History<Design>.new()
 
-// A drag of a brush or of the slider that has this name, or a run of keys on that slider. Its end
-// may never be heard, so each change is saved at once, and ending the drag only makes them one step
-// to undo.
-pub type Drag = stroke | slider(Text) | keys(Text)
-data Held { drag: Drag, before: Design }
+// One step to undo is a single edit, or else a whole gesture: a stroke of a brush, a drag of a
+// slider, or a run of keys on one. A gesture's end may never be heard, so each change is saved at
+// once, and any other edit or gesture ends it too. When else a stroke ends is in painting.stet, and
+// a slider's gesture in views/settings.stet.
+pub type Gesture = stroke | drag(Slider) | keys(Slider)
+data Held { gesture: Gesture, before: Design }
 
 var held: Held? = none
-live is_mid_step = @held is some(current) and current.before != @design
+live is_mid_gesture = @held is some(current) and current.before != @design
 
 pub live design = @saved.value
-pub live can_undo = @is_mid_step or @history.can_undo()
-pub live can_redo = not @is_mid_step and @history.can_redo()
+pub live can_undo = @is_mid_gesture or @history.can_undo()
+pub live can_redo = not @is_mid_gesture and @history.can_redo()
 
 // The toast stays until it's dismissed, or a save stops this task.
 task report_damage {
@@ -30,31 +32,31 @@ task report_damage {
   _ = await toasts.show_with_button(message, "OK", kind: :warning, duration: 0s)
 }
 
-// Ends any drag, and makes a change that's a step of its own.
+// Ends any gesture, and makes a change that's a step of its own.
 pub fn edit_once(change: fn(edit Design)) {
   var changed = copy @design
   change(edit changed)
   save_as_step(changed)
 }
 
-pub fn is_held(drag: Drag) -> Bool { @held?.drag == drag }
+pub fn is_held(gesture: Gesture) -> Bool { @held?.gesture == gesture }
 
-// Ends any other drag, and makes the change to the design as it was when this one began.
-pub fn adjust(drag: Drag, change: fn(edit Design)) {
-  if not is_held(drag) { end_step() }
+// Ends any other gesture, and makes the change to the design as it was when this one began.
+pub fn adjust(gesture: Gesture, change: fn(edit Design)) {
+  if not is_held(gesture) { end_gesture() }
   before = @held?.before else @design
   var changed = copy before
   change(edit changed)
-  @held = Held { drag, before }
+  @held = Held { gesture, before }
   save(changed)
 }
 
-pub fn finish(drag: Drag) {
-  if is_held(drag) { end_step() }
+pub fn finish(gesture: Gesture) {
+  if is_held(gesture) { end_gesture() }
 }
 
-pub fn abandon(drag: Drag) {
-  if is_held(drag) and @held.take() is some(current) { save(current.before) }
+pub fn abandon(gesture: Gesture) {
+  if is_held(gesture) and @held.take() is some(current) { save(current.before) }
 }
 
 fn save(changed: Design) {
@@ -62,12 +64,12 @@ fn save(changed: Design) {
 }
 
 fn save_as_step(changed: Design) {
-  end_step()
+  end_gesture()
   if changed != @design { @history.record(@design) }
   save(changed)
 }
 
-fn end_step() {
+fn end_gesture() {
   current = @held.take() else return
   if current.before != @design { @history.record(current.before) }
 }
@@ -94,15 +96,15 @@ fn agrees_to_replace(name: Str) -> Bool {
 fn replace_with(incoming: Design) { save_as_step(incoming) }
 
 pub fn undo() {
-  end_step()
+  end_gesture()
   var restored = copy @design
   if @history.undo(edit restored) { save(restored) }
 }
 
 pub fn redo() {
-  // The shortcut comes here even while the button is disabled, and mustn't end a drag then.
+  // The shortcut comes here even while the button is disabled, and mustn't end a gesture then.
   if not @can_redo { return }
-  end_step()
+  end_gesture()
   var restored = copy @design
   if @history.redo(edit restored) { save(restored) }
 }
