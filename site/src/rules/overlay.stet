@@ -213,6 +213,7 @@ pub proof fn marks_turn(
   claim marks(turned, pairs).get(there)?.depends_on_rewards
     == marks(survey, pairs).get(square)?.depends_on_rewards
 
+  // On either board, the candidates settle the moves left that a square shows.
   shows_a_candidate(survey, pairs, square)
   shows_a_candidate(turned, pairs, there)
   prove every moves_left: Int {
@@ -221,6 +222,7 @@ pub proof fn marks_turn(
     differences_turn(survey, symmetry, turned, square, moves_left)
   }
 
+  // Both squares have the same candidates, so they show as many moves left.
   prove every moves_left: Int {
     every for_gold: Bool {
       has_candidate(survey, pairs, square, for_gold, moves_left)
